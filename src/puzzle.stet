@@ -65,6 +65,9 @@ pub fn Site.cells(self) -> List<Cell> {
   List.filled_by(@width * @height, at => Cell { row: at / @width, column: at % @width })
 }
 
+// A cell's position in reading order.
+pub fn Site.index(self, cell: Cell) -> Int { cell.row * @width + cell.column }
+
 pub fn Site.lines(self) -> List<Line> {
   List.filled_by(@height, row => Line.row(row))
     + List.filled_by(@width, column => Line.column(column))

@@ -1,0 +1,69 @@
+// One-to-one matching between trees and the cells that could hold their tents.
+//
+// Every tree needs a cell of its own, and every tent a tree of its own. A matching is one way to
+// give them that. It's only a witness, and nothing is deduced from which way it happens to be, so
+// it doesn't matter if the same tents can be paired in two ways.
+import ./marks { Marks }
+import ./puzzle { Cell, Site }
+
+// Two cells are paired if each names the other, so pairing one anew frees its old partner.
+pub type Matching { site: Site, named: List<Cell?> }
+
+pub fn Matching.new(site: Site) -> Matching {
+  Matching { site, named: List<Cell?>.filled(site.width * site.height, none) }
+}
+
+pub fn Matching.partner(self, cell: Cell) -> Cell? {
+  other = try @named[@site.index(cell)]
+  if @named[@site.index(other)] == cell { other } else { none }
+}
+
+// Finds a partner for a tree or a tent, and moves others to new partners if it has to. Returns
+// false if there aren't enough to go around, and then changes nothing.
+pub fn Matching.pair(edit self, marks: Marks, seeker: Cell) -> Bool {
+  require marks.at(seeker) is :tree | :tent
+
+  if @partner(seeker) is some(partner) and can_pair(marks, seeker, partner) { return true }
+
+  var rivals = List<Cell>()
+  if @augment(marks, seeker, edit rivals) { return true }
+  if not is_short_of_partners(marks, rivals) { panic("the search missed a way to pair") }
+  false
+}
+
+// Searches for an augmenting path, and adds each seeker that it visits to `rivals`.
+fn Matching.augment(edit self, marks: Marks, seeker: Cell, edit rivals: List<Cell>) -> Bool {
+  rivals.push(seeker)
+  for option in seeker.sides() {
+    if not can_pair(marks, seeker, option) { continue }
+
+    // An open cell can do without its tree, but a tent or a tree has to find another partner.
+    if @partner(option) is some(holder) and marks.at(holder) is :tree | :tent {
+      if rivals.has(holder) or not @augment(marks, holder, edit rivals) { continue }
+    }
+
+    @named[@site.index(seeker)] = option
+    @named[@site.index(option)] = seeker
+    return true
+  }
+
+  false
+}
+
+fn can_pair(marks: Marks, seeker: Cell, option: Cell) -> Bool {
+  if marks.at(seeker) == :tree { marks.may_be_tent(option) } else { marks.at(option) == :tree }
+}
+
+// Hall's condition: whether these trees or tents outnumber all the partners that they could have.
+fn is_short_of_partners(marks: Marks, rivals: [Cell]) -> Bool {
+  var seekers = List<Cell>(), options = List<Cell>()
+  for rival in rivals {
+    if marks.at(rival) is not :tree | :tent { return false }
+    seekers.push_unique(rival)
+    for option in rival.sides() {
+      if can_pair(marks, rival, option) { options.push_unique(option) }
+    }
+  }
+
+  options.size < seekers.size
+}
