@@ -30,3 +30,13 @@ pub fn read_position(drawing: [Str]) -> (Puzzle, Marks) {
 
   (puzzle, marks)
 }
+
+// Draws the cells, without the counts.
+pub fn draw_marks(marks: Marks) -> List<Text> {
+  symbols = marks.site.cells().map(cell => {
+    symbol = Symbol.all.first_where(symbol => symbol.mark == marks.at(cell)) else panic("no symbol")
+    "{symbol.text}"
+  })
+
+  symbols.chunks(marks.site.width).map(row => row.join(" "))
+}
