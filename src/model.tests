@@ -44,3 +44,32 @@ fn agrees(count: Int?, so_far: Int, is_complete: Bool) -> Bool {
   printed = count else return true
   if is_complete { so_far == printed } else { so_far <= printed }
 }
+
+// Checks that these trees and tents pair off in order, that no tents touch, and every shown count.
+pub fn expect_answer(puzzle: Puzzle, tents: [Cell]) {
+  trees = puzzle.trees
+  expect tents.size == trees.size > 0
+  expect Set.of(trees + tents).size == 2 * trees.size
+  for cell in trees + tents {
+    expect 0 <= cell.row < puzzle.site.height and 0 <= cell.column < puzzle.site.width
+  }
+
+  for at, tent in tents {
+    expect [(0, 1), (1, 0), (0, -1), (-1, 0)].has(
+      (tent.row - trees[at].row, tent.column - trees[at].column)
+    )
+    for other in tents[..at] {
+      expect (tent.row - other.row).abs() > 1 or (tent.column - other.column).abs() > 1
+    }
+  }
+
+  expect puzzle.row_counts.size == puzzle.site.height
+  expect puzzle.column_counts.size == puzzle.site.width
+  for row, count in puzzle.row_counts {
+    expect agrees(count, tents.count(tent => tent.row == row), true)
+  }
+
+  for column, count in puzzle.column_counts {
+    expect agrees(count, tents.count(tent => tent.column == column), true)
+  }
+}
