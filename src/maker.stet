@@ -1,0 +1,66 @@
+// Makes a puzzle of a given grade, by planting a camp and erasing its counts.
+import random { Rng }
+import ./planting { Camp }
+import ./puzzle { Puzzle, Site }
+import ./solver { Reasoning }
+
+// A large site rarely needs a second camp, but a tiny one may have no puzzle of a hard grade at
+// all.
+const max_camps = 2000
+
+// The most counts that a grade erases.
+pub type Erasure = nothing | half | all_it_can
+
+pub table Grade | reasoning: Reasoning | erasure: Erasure {
+  easy          | :direct              | :nothing
+  medium        | :direct              | :half
+  hard          | :crowding            | :all_it_can
+  expert        | :what_if             | :all_it_can
+}
+
+// These settle which puzzle is made.
+pub data Recipe { site: Site, grade: Grade, seed: u64 }
+
+pub data Edition { recipe: Recipe, puzzle: Puzzle, answer: Camp }
+
+// Returns none if no camp that it tried was hard enough for the grade.
+pub fn make(recipe: Recipe) -> Edition? {
+  // Each grade has its own stream, so that one grade's key doesn't give away another's.
+  var rng = random.stream(recipe.seed, Int(recipe.grade))
+  for _ in 0..max_camps {
+    answer = planting.plant(recipe.site, edit rng)
+    puzzle = erase_counts(answer.puzzle(), recipe.grade, edit rng)
+    if is_hard_enough(puzzle, recipe.grade) { return Edition { recipe, puzzle, answer } }
+  }
+
+  none
+}
+
+// Erases counts in a random order, and keeps each that the grade's reasoning can't do without.
+// One pass is enough, since erasing more never makes a count less necessary.
+fn erase_counts(take whole: Puzzle, grade: Grade, edit rng: Rng) -> Puzzle {
+  var puzzle = whole, lines = whole.site.lines()
+  rng.shuffle(edit lines)
+  var allowance = match grade.erasure {
+    :nothing => 0
+    :half => lines.size / 2
+    :all_it_can => lines.size
+  }
+
+  for line in lines {
+    if allowance == 0 { break }
+    harder = puzzle.without_count(line)
+    if solver.can_solve(harder, grade.reasoning) {
+      puzzle = harder
+      allowance -= 1
+    }
+  }
+
+  puzzle
+}
+
+// A puzzle has to need its grade's reasoning, and not just allow it.
+fn is_hard_enough(puzzle: Puzzle, grade: Grade) -> Bool {
+  simpler = grade.reasoning.simpler else return true
+  not solver.can_solve(puzzle, simpler)
+}

@@ -1,0 +1,69 @@
+import ./model
+import ./puzzle { Line }
+
+type SmallSide = Int where 5 <= it <= 8
+
+fn made(width: Int, height: Int, grade: Grade, seed: u64) -> Edition {
+  make(Recipe { site: Site { width, height }, grade, seed }) else panic("no puzzle was made")
+}
+
+fn shown_lines(puzzle: Puzzle) -> List<Line> {
+  puzzle.site.lines().filter(line => puzzle.count(line) is not none)
+}
+
+test "a puzzle's key is its only answer" (
+  width: SmallSide,
+  height: SmallSide,
+  grade: Grade,
+  seed: u64,
+) {
+  edition = made(width, height, grade, seed)
+  model.expect_answer(edition.puzzle, edition.answer.tents())
+  expect model.arrangements(edition.puzzle) == [Set.of(edition.answer.tents())]
+}
+
+test "a tiny or narrow site has the two easier grades" {
+  edition = made(each(2..5), each(2, 3, 4, 15), each(Grade.easy, Grade.medium), each(0, 1, 2))
+  model.expect_answer(edition.puzzle, edition.answer.tents())
+  expect model.arrangements(edition.puzzle) == [Set.of(edition.answer.tents())]
+}
+
+test "easy shows every count, and medium half of them" {
+  seed = u64(each(0..10))
+  easy = made(8, 8, :easy, seed).puzzle
+  medium = made(8, 8, :medium, seed).puzzle
+  expect shown_lines(easy).size == 16 and solver.can_solve(easy, :direct)
+  expect shown_lines(medium).size == 8 and solver.can_solve(medium, :direct)
+}
+
+test "hard and expert need their reasoning, and every count that they show" {
+  (grade, reasoning, simpler) = each(
+    (Grade.hard, Reasoning.crowding, Reasoning.direct),
+    (Grade.expert, Reasoning.what_if, Reasoning.crowding),
+  )
+
+  puzzle = made(each(6, 10), 8, grade, u64(each(0..15))).puzzle
+  expect solver.can_solve(puzzle, reasoning) and not solver.can_solve(puzzle, simpler)
+  for line in shown_lines(puzzle) {
+    expect not solver.can_solve(puzzle.without_count(line), reasoning)
+  }
+}
+
+test "harder grades show fewer counts on the whole" {
+  totals = Grade.all.map(grade => {
+    List.filled_by(30, seed => shown_lines(made(10, 10, grade, u64(seed)).puzzle).size).sum()
+  })
+
+  expect totals[0] > totals[1] > totals[2] > totals[3]
+}
+
+test "a site that's too small for a grade gets no puzzle, and not an easier one" {
+  site = Site { width: 2, height: 2 }
+  expect make(Recipe { site, grade: each(Grade.hard, Grade.expert), seed: 1 }) is none
+}
+
+test "a recipe always makes the same puzzle, and another seed or grade makes another camp" {
+  expect made(8, 8, :hard, 1).puzzle == made(8, 8, :hard, 1).puzzle
+  expect made(8, 8, :hard, 1).puzzle.trees != made(8, 8, :hard, 2).puzzle.trees
+  expect made(8, 8, :easy, 1).puzzle.trees != made(8, 8, :medium, 1).puzzle.trees
+}
