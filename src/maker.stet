@@ -21,6 +21,10 @@ pub table Grade | reasoning: Reasoning | erasure: Erasure {
 // These settle which puzzle is made.
 pub data Recipe { site: Site, grade: Grade, seed: u64 }
 
+pub fn Recipe.caption(self) -> Text {
+  "{@site.width} by {@site.height}, {@grade.name}, no. {@seed}"
+}
+
 pub data Edition { recipe: Recipe, puzzle: Puzzle, answer: Camp }
 
 // Returns none if no camp that it tried was hard enough for the grade.
