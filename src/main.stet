@@ -3,6 +3,7 @@ import io
 import ./maker { Edition, Grade, Recipe }
 import ./plain_text
 import ./puzzle { Side, Site }
+import ./sheet
 
 // A seed that the program picks is short enough to copy from a printed sheet.
 const fresh_seed_count = 1_000_000
@@ -14,9 +15,10 @@ data Options {
   grade: Grade = :hard,  // harder grades hide more counts
   seed: u64?,            // make the puzzle with this number again, in place of a random one
   answer: Bool,          // print the answer below the puzzle
+  out: cli.File?,        // save the puzzle as SVG in this folder
 }
 
-Options is cli.Cli { grade as "--grade" }
+Options is cli.Cli { grade as "--grade", out as "-o --out FOLDER" }
 
 fn main() -> u8 {
   options = cli.read<Options>("tents") catch e { return cli.report(e) }
@@ -31,6 +33,10 @@ fn main() -> u8 {
     "tents: found no {recipe.grade.name} puzzle on so small a site. Try a larger one, or an easier grade.",
   )
 
+  if options.out is some(folder) {
+    save_sheets(folder.path(), edition) catch e { return io.report(3, "tents: {e}") }
+  }
+
   Console.print(printout(edition, options.answer).trim_end())
   0
 }
@@ -42,4 +48,17 @@ fn printout(edition: Edition, shows_answer: Bool) -> Text {
   }
 
   text
+}
+
+// The file is named for its recipe, so it never replaces another puzzle.
+fn save_sheets(folder: Path, edition: Edition) {
+  recipe = edition.recipe
+  name = "tents-{recipe.site.width}x{recipe.site.height}-{recipe.grade.name}-{recipe.seed}"
+  io.make_folders(folder)
+  save_sheet("{folder}/{name}.svg", sheet.draw_puzzle(recipe, edition.puzzle))
+}
+
+fn save_sheet(file: Path, svg: Str) {
+  io.save(file, svg)
+  Log.line("saved {file}")
 }

@@ -1,5 +1,5 @@
 // These tests run the real main on a simulated machine.
-import server/scenarios { CommandResult, run_command }
+import server/scenarios { CommandResult, read_file, run_command, write_file }
 
 fn with_tool(scene: fn()) { scenarios.run(main, autostart: false, scene) }
 
@@ -58,5 +58,22 @@ test "a bad option exits with 2, and a site that's too small for its grade with 
       exit_code: 1,
       stderr: "tents: found no hard puzzle on so small a site. Try a larger one, or an easier grade.\n",
     }
+  })
+}
+
+test "--out saves the sheet in a folder, which it makes" with scenarios {
+  with_tool(() => {
+    expect run_command("--width 6 --height 5 --seed 7 --out maps/june")
+      == CommandResult { stdout: sample_puzzle, stderr: "saved maps/june/tents-6x5-hard-7.svg\n" }
+    expect read_file("maps/june/tents-6x5-hard-7.svg") is some(svg) and svg.starts_with("<svg ")
+  })
+}
+
+test "a sheet that can't be saved exits with 3" with scenarios {
+  with_tool(() => {
+    write_file("maps", "not a folder")
+    result = run_command("--out maps")
+    expect result.exit_code == 3 and result.stdout == "" and result.stderr.contains("maps")
+    expect read_file("maps") == "not a folder"
   })
 }
