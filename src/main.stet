@@ -15,7 +15,7 @@ data Options {
   grade: Grade = :hard,  // harder grades hide more counts
   seed: u64?,            // make the puzzle with this number again, in place of a random one
   answer: Bool,          // print the answer below the puzzle
-  out: cli.File?,        // save the puzzle as SVG in this folder
+  out: cli.File?,        // save the puzzle and its key as SVG in this folder
 }
 
 Options is cli.Cli { grade as "--grade", out as "-o --out FOLDER" }
@@ -50,11 +50,14 @@ fn printout(edition: Edition, shows_answer: Bool) -> Text {
   text
 }
 
-// The file is named for its recipe, so it never replaces another puzzle.
+// The files are named for their recipe, so they never replace another puzzle's.
 fn save_sheets(folder: Path, edition: Edition) {
   recipe = edition.recipe
   name = "tents-{recipe.site.width}x{recipe.site.height}-{recipe.grade.name}-{recipe.seed}"
   io.make_folders(folder)
+
+  // The key goes first, so that a failure can't leave a puzzle without one.
+  save_sheet("{folder}/{name}-key.svg", sheet.draw_key(edition))
   save_sheet("{folder}/{name}.svg", sheet.draw_puzzle(recipe, edition.puzzle))
 }
 

@@ -61,11 +61,23 @@ test "a bad option exits with 2, and a site that's too small for its grade with 
   })
 }
 
-test "--out saves the sheet in a folder, which it makes" with scenarios {
+test "--out saves the sheet and its key in a folder, which it makes" with scenarios {
   with_tool(() => {
+    name = "maps/june/tents-6x5-hard-7"
     expect run_command("--width 6 --height 5 --seed 7 --out maps/june")
-      == CommandResult { stdout: sample_puzzle, stderr: "saved maps/june/tents-6x5-hard-7.svg\n" }
-    expect read_file("maps/june/tents-6x5-hard-7.svg") is some(svg) and svg.starts_with("<svg ")
+      == CommandResult { stdout: sample_puzzle, stderr: "saved {name}-key.svg\nsaved {name}.svg\n" }
+    expect read_file("{name}.svg") is some(svg)
+      and svg.contains("#tree")
+      and not svg.contains("#tent")
+    expect read_file("{name}-key.svg") is some(key) and key.count("#tent") == 6
+  })
+}
+
+test "a puzzle isn't saved if its key can't be" with scenarios {
+  with_tool(() => {
+    write_file("maps/tents-8x8-hard-7-key.svg/in-the-way", "")
+    expect run_command("--seed 7 --out maps").exit_code == 3
+    expect read_file("maps/tents-8x8-hard-7.svg") is none
   })
 }
 

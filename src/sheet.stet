@@ -1,6 +1,7 @@
-// Draws a puzzle as an SVG sheet for printing.
+// Draws a puzzle and its key as SVG sheets for printing.
 import markup
-import ./maker { Recipe }
+import ./maker { Edition, Recipe }
+import ./planting { Pitch }
 import ./puzzle { Cell, Puzzle, Site }
 
 const artwork: Html = embed "artwork.svg"
@@ -49,7 +50,25 @@ pub fn draw_puzzle(recipe: Recipe, puzzle: Puzzle) -> Text {
   page(layout, recipe.caption(), rules, [
     grid(layout),
     counts(layout, puzzle),
-    trees(layout, puzzle),
+    pictures(layout, "tree", puzzle.trees),
+  ])
+}
+
+pub fn draw_key(edition: Edition) -> Text {
+  (puzzle, answer) = (edition.puzzle, edition.answer)
+  layout = Layout(puzzle.site)
+  notes = [
+    "A rope ties each tent to its tree.",
+    "If your tents stand where these do, you're right, however you paired them.",
+  ]
+
+  ropes = answer.pitches.map(pitch => rope(layout, pitch))
+  page(layout, "Key to {edition.recipe.caption()}", notes, [
+    grid(layout),
+    counts(layout, puzzle),
+    pictures(layout, "tree", puzzle.trees),
+    pictures(layout, "tent", answer.tents()),
+    "{ropes}",
   ])
 }
 
@@ -99,12 +118,40 @@ fn counts(layout: Layout, puzzle: Puzzle) -> Html {
   "<g font-family='Helvetica, Arial, sans-serif' font-size='28' font-weight='bold'>\n{labels}</g>\n"
 }
 
-fn trees(layout: Layout, puzzle: Puzzle) -> Html {
-  var pictures = List<Html>()
-  for tree in puzzle.trees {
-    (x, y) = layout.center(tree)
-    pictures.push("<use href='#tree' x='{x}' y='{y}'/>\n")
+// Puts the picture that has this id in artwork.svg in each cell.
+fn pictures(layout: Layout, id: Literal, cells: [Cell]) -> Html {
+  var placed = List<Html>()
+  for cell in cells {
+    (x, y) = layout.center(cell)
+    placed.push("<use href='#{id}' x='{x}' y='{y}'/>\n")
   }
 
-  "{pictures}"
+  "{placed}"
+}
+
+// A rope hangs from the tent, and is wound around the tree's trunk.
+fn rope(layout: Layout, pitch: Pitch) -> Html {
+  (tent_x, tent_y) = layout.center(pitch.tent)
+  (tree_x, tree_y) = layout.center(pitch.tree)
+  (end_x, end_y) = (tree_x, tree_y + 20)
+  (start_x, start_y, bend_x, bend_y) = if tent_y < tree_y {
+    // From above, it leaves the tent's corner and swings around the branches.
+    (tent_x + 19, tent_y + 19, tree_x + 34, tree_y + 28)
+  } else if tent_y > tree_y {
+    (tent_x, tent_y - 16, tree_x + 18, tree_y + 36)
+  } else {
+    (tent_x, tent_y - 16, (tent_x + tree_x) / 2, tree_y + 30)
+  }
+
+  path = "M {start_x} {start_y} Q {bend_x} {bend_y} {end_x} {end_y} m -4 0 h 8"
+
+  // Pale dashes on a dark line look like twisted strands.
+  """
+    <g fill="none" stroke-linecap="round">
+    <path class="rope" d="{path}" stroke="#5b3d1b" stroke-width="4"/>
+    <path d="{path}" stroke="#ecd08f" stroke-width="2" stroke-dasharray="2 3.5"/>
+    </g>
+    <circle cx="{start_x}" cy="{start_y}" r="3" fill="#ecd08f" stroke="#5b3d1b" stroke-width="1.4"/>
+
+    """
 }

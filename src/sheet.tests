@@ -1,5 +1,6 @@
 // These tests read a sheet back as a camper would, by where things lie on its grid.
-import ./maker { Edition, Grade }
+import ./maker { Grade }
+import ./model
 
 type SmallSide = Int where 5 <= it <= 11
 
@@ -70,4 +71,27 @@ test "a sheet shows its puzzle, and no tent" (
   expect read_puzzle(svg) == edition.puzzle
   expect elements(svg, "<use").size == edition.puzzle.trees.size
   expect svg.contains(">{width} by {height}, {grade.name}, no. {seed}<")
+}
+
+// A rope's path begins "M x y Q x y x y", from its tent by way of a bend to its tree.
+fn read_rope(svg: Str, element: Str) -> Pitch {
+  path = attribute(element, "d")
+  steps = path.words().list()
+  Pitch { tent: cell_at(svg, steps[1], steps[2]), tree: cell_at(svg, steps[6], steps[7]) }
+}
+
+test "a key shows the same puzzle, with a rope from each tent to a tree of its own" (
+  width: SmallSide,
+  height: SmallSide,
+  grade: Grade,
+  seed: u64,
+) {
+  edition = made(width, height, grade, seed)
+  svg = draw_key(edition)
+  ropes = elements(svg, "class=\"rope\"").map(element => read_rope(svg, element))
+  expect read_puzzle(svg) == edition.puzzle
+  expect ropes.map(rope => rope.tree) == pictured(svg, "tree")
+  expect ropes.map(rope => rope.tent) == pictured(svg, "tent")
+  model.expect_answer(read_puzzle(svg), pictured(svg, "tent"))
+  expect pictured(svg, "tent") == edition.answer.tents()
 }
