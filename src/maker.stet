@@ -2,6 +2,7 @@
 import random { Rng }
 import ./planting { Camp }
 import ./puzzle { Puzzle, Site }
+import ./rules { is_answer }
 import ./solver { Reasoning }
 
 // A large site rarely needs a second camp, but a tiny one may have no puzzle of a hard grade at
@@ -29,6 +30,13 @@ pub data Edition { recipe: Recipe, puzzle: Puzzle, answer: Camp }
 
 // Returns none if no camp that it tried was hard enough for the grade.
 pub fn make(recipe: Recipe) -> Edition? {
+  claim if result is some(edition) {
+    edition.recipe == recipe
+      and edition.puzzle.site == recipe.site
+      and edition.puzzle.trees == edition.answer.pitches.map(pitch => pitch.tree)
+      and is_answer(edition.puzzle, edition.answer.tents())
+  }
+
   // Each grade has its own stream, so that one grade's key doesn't give away another's.
   var rng = random.stream(recipe.seed, Int(recipe.grade))
   for _ in 0..max_camps {
@@ -42,7 +50,9 @@ pub fn make(recipe: Recipe) -> Edition? {
 
 // Erases counts in a random order, and keeps each that the grade's reasoning can't do without.
 // One pass is enough, since erasing more never makes a count less necessary.
-fn erase_counts(take whole: Puzzle, grade: Grade, edit rng: Rng) -> Puzzle {
+fn erase_counts(whole: Puzzle, grade: Grade, edit rng: Rng) -> Puzzle {
+  claim is_erased_from(result, whole)
+
   var puzzle = whole, lines = whole.site.lines()
   rng.shuffle(edit lines)
   var allowance = match grade.erasure {
@@ -52,6 +62,8 @@ fn erase_counts(take whole: Puzzle, grade: Grade, edit rng: Rng) -> Puzzle {
   }
 
   for line in lines {
+    invariant is_erased_from(puzzle, whole)
+
     if allowance == 0 { break }
     harder = puzzle.without_count(line)
     if solver.can_solve(harder, grade.reasoning) {
@@ -61,6 +73,17 @@ fn erase_counts(take whole: Puzzle, grade: Grade, edit rng: Rng) -> Puzzle {
   }
 
   puzzle
+}
+
+spec fn is_erased_from(puzzle: Puzzle, whole: Puzzle) -> Bool {
+  puzzle.site == whole.site
+    and puzzle.trees == whole.trees
+    and keeps_some(puzzle.row_counts, whole.row_counts)
+    and keeps_some(puzzle.column_counts, whole.column_counts)
+}
+
+spec fn keeps_some(counts: [Int?], whole: [Int?]) -> Bool {
+  counts.size == whole.size and every at, count in counts { count is none or count == whole[at] }
 }
 
 // A puzzle has to need its grade's reasoning, and not just allow it.

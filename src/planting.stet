@@ -1,6 +1,7 @@
 // Plants an answer: tents, each with a tree of its own.
 import random { Rng }
 import ./puzzle { Cell, Puzzle, Site }
+import ./rules { are_apart, are_beside, is_answer, is_on }
 import ./solver
 
 // The customary density for this puzzle, which is about as many tents as fit at random.
@@ -13,11 +14,24 @@ const repair_reach = 2
 pub data Pitch { tree: Cell, tent: Cell }
 
 pub type Camp { pub readonly site: Site, pub readonly pitches: List<Pitch> = [] }
+  claim every pitch in @pitches {
+    is_on(@site, pitch.tree) and is_on(@site, pitch.tent) and are_beside(pitch.tree, pitch.tent)
+  }
+  claim every i, a in @pitches {
+    every j, b in @pitches {
+      if i != j {
+        a.tree != b.tree and a.tent != b.tree and are_apart(a.tent, b.tent)
+      }
+    }
+  }
 
 pub fn Camp.tents(self) -> List<Cell> { @pitches.map(pitch => pitch.tent) }
 
 // The puzzle with all of its counts.
 pub fn Camp.puzzle(self) -> Puzzle {
+  claim result.site == @site and result.trees == @pitches.map(pitch => pitch.tree)
+  claim is_answer(result, @tents())
+
   Puzzle.counting(@site, @pitches.map(pitch => pitch.tree), @tents())
 }
 
@@ -25,6 +39,8 @@ pub fn Camp.puzzle(self) -> Puzzle {
 //
 // Few large random camps can be solved, so this repairs one where the solver gets stuck.
 pub fn plant(site: Site, edit rng: Rng) -> Camp {
+  claim result.site == site
+
   var camp = Camp { site }
   camp.fill(site.cells(), edit rng)
   var undecided = camp.undecided_cells(), failures = 0

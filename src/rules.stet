@@ -1,0 +1,45 @@
+// The rules of the puzzle, for claims to name. They're written from SPEC.md, and call none of the
+// code that they judge.
+import ./puzzle { Cell, Puzzle, Site }
+
+// Whether these tents answer the puzzle, with tents[i] as the tent of trees[i].
+pub spec fn is_answer(puzzle: Puzzle, tents: [Cell]) -> Bool {
+  pair_off(puzzle.site, puzzle.trees, tents) and counts_are_exact(puzzle, tents)
+}
+
+// Each tree has its own tent beside it, no tent stands on a tree, and no two tents touch.
+pub spec fn pair_off(site: Site, trees: [Cell], tents: [Cell]) -> Bool {
+  tents.size == trees.size
+    and every i in 0..trees.size {
+      is_on(site, trees[i]) and is_on(site, tents[i]) and are_beside(trees[i], tents[i])
+    }
+    and every i in 0..trees.size {
+      every j in 0..trees.size {
+        if i != j {
+          trees[i] != trees[j] and tents[i] != trees[j] and are_apart(tents[i], tents[j])
+        }
+      }
+    }
+}
+
+pub spec fn counts_are_exact(puzzle: Puzzle, tents: [Cell]) -> Bool {
+  every row, count in puzzle.row_counts {
+    if count is some(shown) { shown == tents.count(tent => tent.row == row) }
+  }
+    and every column, count in puzzle.column_counts {
+      if count is some(shown) { shown == tents.count(tent => tent.column == column) }
+    }
+}
+
+pub spec fn is_on(site: Site, cell: Cell) -> Bool {
+  0 <= cell.row < site.height and 0 <= cell.column < site.width
+}
+
+pub spec fn are_beside(a: Cell, b: Cell) -> Bool {
+  (a.row == b.row and (a.column == b.column + 1 or b.column == a.column + 1))
+    or (a.column == b.column and (a.row == b.row + 1 or b.row == a.row + 1))
+}
+
+pub spec fn are_apart(a: Cell, b: Cell) -> Bool {
+  a.row > b.row + 1 or b.row > a.row + 1 or a.column > b.column + 1 or b.column > a.column + 1
+}
