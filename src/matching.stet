@@ -4,7 +4,8 @@
 // give them that. It's only a witness, and nothing is deduced from which way it happens to be, so
 // it doesn't matter if the same tents can be paired in two ways.
 import ./marks { Marks }
-import ./puzzle { Cell, Site }
+import ./puzzle { Cell, Puzzle, Site }
+import ./rules { are_beside }
 
 // Two cells are paired if each names the other, so pairing one anew frees its old partner.
 pub type Matching { site: Site, named: List<Cell?> }
@@ -22,6 +23,9 @@ pub fn Matching.partner(self, cell: Cell) -> Cell? {
 // false if there aren't enough to go around, and then changes nothing.
 pub fn Matching.pair(edit self, marks: Marks, seeker: Cell) -> Bool {
   require marks.at(seeker) is :tree | :tent
+  claim if not result {
+    every puzzle: Puzzle, tents: List<Cell> { not marks.allow(puzzle, tents) }
+  }
 
   if @partner(seeker) is some(partner) and can_pair(marks, seeker, partner) { return true }
 
@@ -56,14 +60,60 @@ fn can_pair(marks: Marks, seeker: Cell, option: Cell) -> Bool {
 
 // Hall's condition: whether these trees or tents outnumber all the partners that they could have.
 fn is_short_of_partners(marks: Marks, rivals: [Cell]) -> Bool {
+  claim if result {
+    every puzzle: Puzzle, tents: List<Cell> { not marks.allow(puzzle, tents) }
+  }
+
   var seekers = List<Cell>(), options = List<Cell>()
   for rival in rivals {
+    invariant seekers.all_distinct(seeker => seeker) and has_all_options(marks, seekers, options)
+
     if marks.at(rival) is not :tree | :tent { return false }
-    seekers.push_unique(rival)
     for option in rival.sides() {
       if can_pair(marks, rival, option) { options.push_unique(option) }
     }
+
+    seekers.push_unique(rival)
+  }
+
+  prove every puzzle: Puzzle, tents: List<Cell> {
+    if marks.allow(puzzle, tents) { seekers.size <= options.size }
+  } by {
+    answer_has_enough_partners(marks, puzzle, tents, seekers, options)
   }
 
   options.size < seekers.size
+}
+
+spec fn has_all_options(marks: Marks, seekers: [Cell], options: [Cell]) -> Bool {
+  every seeker in seekers {
+    marks.at(seeker) is :tree | :tent and every option: Cell {
+      if are_beside(seeker, option) and can_pair(marks, seeker, option) { options.has(option) }
+    }
+  }
+}
+
+// A tree's tent in an answer, or a tent's tree.
+spec fn mate(trees: [Cell], tents: [Cell], cell: Cell) -> Cell {
+  if trees.find(cell) is some(at) { return tents.get(at) else cell }
+  if tents.find(cell) is some(at) { return trees.get(at) else cell }
+  cell
+}
+
+// An answer gives each seeker a different mate, and all of those are among the options.
+proof fn answer_has_enough_partners(
+  marks: Marks,
+  puzzle: Puzzle,
+  tents: [Cell],
+  seekers: [Cell],
+  options: [Cell],
+) {
+  require marks.allow(puzzle, tents)
+  require seekers.all_distinct(seeker => seeker), has_all_options(marks, seekers, options)
+  claim seekers.size <= options.size
+
+  trees = puzzle.trees
+  prove every seeker in seekers { mate(trees, tents, mate(trees, tents, seeker)) == seeker }
+  prove every seeker in seekers { options.has(mate(trees, tents, seeker)) }
+  pigeonhole(seekers, seeker => mate(trees, tents, seeker), options)
 }
