@@ -2,7 +2,7 @@
 import random { Rng }
 import ./planting { Camp }
 import ./puzzle { Puzzle, Site }
-import ./rules { is_answer }
+import ./rules { has_at_most_one_arrangement, is_answer }
 import ./solver { Reasoning }
 
 // A large site rarely needs a second camp, but a tiny one may have no puzzle of a hard grade at
@@ -37,6 +37,8 @@ pub fn make(recipe: Recipe) -> Edition? {
       and is_answer(edition.puzzle, edition.answer.tents())
   }
 
+  claim if result is some(edition) { has_at_most_one_arrangement(edition.puzzle) }
+
   // Each grade has its own stream, so that one grade's key doesn't give away another's.
   var rng = random.stream(recipe.seed, Int(recipe.grade))
   for _ in 0..max_camps {
@@ -52,6 +54,7 @@ pub fn make(recipe: Recipe) -> Edition? {
 // One pass is enough, since erasing more never makes a count less necessary.
 fn erase_counts(whole: Puzzle, grade: Grade, edit rng: Rng) -> Puzzle {
   claim is_erased_from(result, whole)
+  claim if has_at_most_one_arrangement(whole) { has_at_most_one_arrangement(result) }
 
   var puzzle = whole, lines = whole.site.lines()
   rng.shuffle(edit lines)
@@ -63,6 +66,7 @@ fn erase_counts(whole: Puzzle, grade: Grade, edit rng: Rng) -> Puzzle {
 
   for line in lines {
     invariant is_erased_from(puzzle, whole)
+    invariant if has_at_most_one_arrangement(whole) { has_at_most_one_arrangement(puzzle) }
 
     if allowance == 0 { break }
     harder = puzzle.without_count(line)

@@ -63,4 +63,8 @@ pub fn Marks.set(edit self, cell: Cell, mark: Mark) {
 
 pub fn Marks.may_be_tent(self, cell: Cell) -> Bool { @at(cell) is :open | :tent }
 
-pub fn Marks.all(self, mark: Mark) -> List<Cell> { @site.cells().filter(cell => @at(cell) == mark) }
+pub fn Marks.all(self, mark: Mark) -> List<Cell> {
+  claim every cell: Cell { result.has(cell) == (@site.has(cell) and @at(cell) == mark) }
+
+  @site.cells().filter(cell => @at(cell) == mark)
+}

@@ -1,7 +1,7 @@
 // Plants an answer: tents, each with a tree of its own.
 import random { Rng }
 import ./puzzle { Cell, Puzzle, Site }
-import ./rules { are_apart, are_beside, is_answer, is_on }
+import ./rules { are_apart, are_beside, has_at_most_one_arrangement, is_answer, is_on }
 import ./solver
 
 // The customary density for this puzzle, which is about as many tents as fit at random.
@@ -40,11 +40,14 @@ pub fn Camp.puzzle(self) -> Puzzle {
 // Few large random camps can be solved, so this repairs one where the solver gets stuck.
 pub fn plant(site: Site, edit rng: Rng) -> Camp {
   claim result.site == site
+  claim has_at_most_one_arrangement(result.puzzle())
 
   var camp = Camp { site }
   camp.fill(site.cells(), edit rng)
   var undecided = camp.undecided_cells(), failures = 0
   loop {
+    invariant if undecided.is_empty() { has_at_most_one_arrangement(camp.puzzle()) }
+
     center = rng.choice(undecided) else return camp
     replanted = camp.replanted_around(center, edit rng)
     still_undecided = replanted.undecided_cells()
@@ -63,6 +66,8 @@ pub fn plant(site: Site, edit rng: Rng) -> Camp {
 }
 
 fn Camp.undecided_cells(self) -> List<Cell> {
+  claim if result.is_empty() { has_at_most_one_arrangement(@puzzle()) }
+
   marks = solver.deduce(@puzzle(), :direct) else panic("a planted camp has an answer")
   marks.all(:open)
 }

@@ -62,7 +62,14 @@ pub fn Site.length(self, line: Line) -> Side {
 
 // In reading order.
 pub fn Site.cells(self) -> List<Cell> {
-  List.filled_by(@width * @height, at => Cell { row: at / @width, column: at % @width })
+  claim every cell: Cell { result.has(cell) == @has(cell) }
+
+  cells = List.filled_by(@width * @height, at => Cell { row: at / @width, column: at % @width })
+  prove every cell: Cell {
+    if @has(cell) { cells[@index(cell)] == cell }
+  }
+
+  cells
 }
 
 // A cell's position in reading order.

@@ -7,6 +7,15 @@ pub spec fn is_answer(puzzle: Puzzle, tents: [Cell]) -> Bool {
   pair_off(puzzle.site, puzzle.trees, tents) and counts_are_exact(puzzle, tents)
 }
 
+// Any two answers have their tents on the same cells, though they may pair them with other trees.
+pub spec fn has_at_most_one_arrangement(puzzle: Puzzle) -> Bool {
+  every first: List<Cell>, second: List<Cell> {
+    if is_answer(puzzle, first) and is_answer(puzzle, second) {
+      every cell: Cell { first.has(cell) == second.has(cell) }
+    }
+  }
+}
+
 // Each tree has its own tent beside it, no tent stands on a tree, and no two tents touch.
 pub spec fn pair_off(site: Site, trees: [Cell], tents: [Cell]) -> Bool {
   tents.size == trees.size
