@@ -65,9 +65,6 @@ fn erase_counts(whole: Puzzle, grade: Grade, edit rng: Rng) -> Puzzle {
   }
 
   for line in lines {
-    invariant is_erased_from(puzzle, whole)
-    invariant if has_at_most_one_arrangement(whole) { has_at_most_one_arrangement(puzzle) }
-
     if allowance == 0 { break }
     harder = puzzle.without_count(line)
     if solver.can_solve(harder, grade.reasoning) {

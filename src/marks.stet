@@ -28,7 +28,6 @@ pub fn Marks.new(puzzle: Puzzle) -> Marks {
   site = puzzle.site
   var marks = Marks { site, cells: List.filled(site.width * site.height, Mark.open) }
   for at, tree in puzzle.trees {
-    invariant marks.site == site
     invariant every cell: Cell {
       marks.at(cell)
         == if puzzle.trees[..at].has(cell) {

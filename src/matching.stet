@@ -113,7 +113,8 @@ proof fn answer_has_enough_partners(
   claim seekers.size <= options.size
 
   trees = puzzle.trees
+
+  // Mates are mutual, so no two seekers have the same one.
   prove every seeker in seekers { mate(trees, tents, mate(trees, tents, seeker)) == seeker }
-  prove every seeker in seekers { options.has(mate(trees, tents, seeker)) }
   pigeonhole(seekers, seeker => mate(trees, tents, seeker), options)
 }

@@ -74,10 +74,6 @@ fn settle(
 
     var has_progressed = false
     for cell in marks.all(:open) {
-      invariant every tents: List<Cell> {
-        if (old marks).allow(puzzle, tents) { marks.allow(puzzle, tents) }
-      }
-
       mark = forced_mark(puzzle, edit matching, marks, cell, reasoning) else continue
       if not place(puzzle, edit matching, edit marks, cell, mark) { return false }
       has_progressed = true
@@ -132,7 +128,6 @@ fn clear_around(puzzle: Puzzle, edit matching: Matching, edit marks: Marks, tent
   }
 
   for cell in tent.surroundings() {
-    invariant marks.at(tent) == :tent
     invariant every tents: List<Cell> {
       if (old marks).allow(puzzle, tents) { marks.allow(puzzle, tents) }
     }
@@ -184,6 +179,7 @@ fn can_meet_count(puzzle: Puzzle, marks: Marks, line: Line) -> Bool {
   count = puzzle.count(line) else return true
   var pitched = 0, room = 0, is_next_blocked = false
   for position in 0..puzzle.site.length(line) {
+    // Pitching a tent at every chance, from one end, fits at least as many as any answer has.
     invariant every tents: List<Cell> {
       if marks.allow(puzzle, tents) {
         pitched <= tents_before(tents, line, position) <= room
@@ -222,17 +218,7 @@ proof fn walk_counts_tents(tents: [Cell], line: Line, end: Int) {
   claim tents_before(tents, line, end)
     == tents.count(tent => line.has(tent) and 0 <= position_on(line, tent) < end)
 
-  if end > 0 {
-    walk_counts_tents(tents, line, end - 1)
-    if tents.find_where(tent => line.has(tent) and position_on(line, tent) == end - 1) is some(at) {
-      count_differs_at(
-        tents,
-        at,
-        tent => line.has(tent) and 0 <= position_on(line, tent) < end,
-        tent => line.has(tent) and 0 <= position_on(line, tent) < end - 1,
-      )
-    }
-  }
+  if end > 0 { walk_counts_tents(tents, line, end - 1) }
 }
 
 proof fn walk_meets_count(puzzle: Puzzle, tents: [Cell], line: Line) {
