@@ -1,0 +1,23 @@
+#!/bin/sh
+# Has the built program make a puzzle far larger than a site map would carry, and save its sheets.
+set -eu
+
+expect_equal() {
+  [ "$2" -eq "$3" ] || { echo "$1: expected $3, but got $2"; exit 1; }
+}
+
+"$PROGRAM" --width 30 --grade expert --seed 1 --answer --out sheets > printed
+puzzle=sheets/tents-30x30-expert-1.svg
+key=sheets/tents-30x30-expert-1-key.svg
+
+trees=$(grep -c "href='#tree'" "$puzzle")
+expect_equal "trees on the sheet" "$trees" 180
+expect_equal "tents on the sheet" "$(grep -c "href='#tent'" "$puzzle" || true)" 0
+expect_equal "trees on the key" "$(grep -c "href='#tree'" "$key")" "$trees"
+expect_equal "tents on the key" "$(grep -c "href='#tent'" "$key")" "$trees"
+expect_equal "ropes on the key" "$(grep -c 'class="rope"' "$key")" "$trees"
+expect_equal "tents in the printed answer" "$(sed '1,/^Answer$/d' printed | tr -cd A | wc -c)" "$trees"
+
+# Another run with the same seed makes the same sheets.
+"$PROGRAM" --width 30 --grade expert --seed 1 --out again > /dev/null
+diff -r sheets again
