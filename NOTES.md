@@ -14,3 +14,15 @@
    that I could have done without.
 6. The key is the answer to my puzzle, with a rope from each tent to its tree, and the puzzle itself
    gives nothing away.
+
+## Other rules
+- `--out` makes its folder, and saves `tents-8x8-hard-7-key.svg` and then `tents-8x8-hard-7.svg`, named
+  for the size, grade and seed. It replaces files of those names.
+- The exit code is 2 for a bad option, and 3 if a sheet can't be saved.
+- If 2,000 plantings give no puzzle that's hard enough for its grade, as on a 2 by 2 site, the command
+  exits with 1. It doesn't pass off an easier one.
+- A side has at least 2 cells. The height is the width unless it's given.
+- The same seed gives a different campsite in each grade, so one grade's key doesn't spoil another.
+- A hard or expert puzzle may show no counts at all, if its trees alone decide it.
+- The key shows the same counts as its puzzle. Where tents can be paired in two ways, it shows one.
+- A cell prints 12 mm wide.
