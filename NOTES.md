@@ -14,6 +14,7 @@
    that I could have done without.
 6. The key is the answer to my puzzle, with a rope from each tent to its tree, and the puzzle itself
    gives nothing away.
+7. The size, grade and number on my sheet make the same puzzle and key again, in any later version.
 
 ## Other rules
 - `--out` makes its folder, and saves `tents-8x8-hard-7-key.svg` and then `tents-8x8-hard-7.svg`, named

@@ -18,6 +18,9 @@ expect_equal "tents on the key" "$(grep -c "href='#tent'" "$key")" "$trees"
 expect_equal "ropes on the key" "$(grep -c 'class="rope"' "$key")" "$trees"
 expect_equal "tents in the printed answer" "$(sed '1,/^Answer$/d' printed | tr -cd A | wc -c)" "$trees"
 
+# A large sheet keeps its key too. See src/reprints.tests before you change this number.
+expect_equal "checksum of the printout" "$(cksum < printed | cut -d ' ' -f 1)" 5119689
+
 # Another run with the same seed makes the same sheets.
 "$PROGRAM" --width 30 --grade expert --seed 1 --out again > /dev/null
 diff -r sheets again
