@@ -1,6 +1,8 @@
 import random
+import ./camper { Skill }
 import ./drawings { draw_marks, read_position }
 import ./model
+import ./planting
 import ./puzzle { Site }
 
 fn deduced(drawing: [Str], reasoning: Reasoning) -> List<Text> {
@@ -78,4 +80,59 @@ test "every deduction holds in every answer, and a finished puzzle has just one"
   }
 
   expect solved > 750
+}
+
+fn expect_camper_agrees(puzzle: Puzzle) {
+  for (reasoning, skill) in [
+    (Reasoning.direct, Skill.direct),
+    (Reasoning.crowding, Skill.crowding),
+    (Reasoning.what_if, Skill.what_if),
+  ] {
+    reached = deduce(puzzle, reasoning).map(marks => camper.Position {
+      tents: Set.of(marks.all(:tent)),
+      open: Set.of(marks.all(:open)),
+    })
+
+    expect reached == camper.work_out(puzzle, skill)
+  }
+}
+
+test "each kind of reasoning deduces just what a camper could, among scattered trees" {
+  expect_camper_agrees(random_puzzle(each(0..500)))
+}
+
+// Chains of steps are longest in a full camp with few counts, so that's where the kinds differ.
+test "each kind of reasoning deduces just what a camper could, in a full camp" {
+  var rng = random.new(each(0..100))
+  var puzzle = planting.plant(Site { width: 7, height: 6 }, edit rng).puzzle()
+  for line in rng.sample(puzzle.site.lines(), rng.between(8, 13)) {
+    puzzle = puzzle.without_count(line)
+  }
+
+  expect_camper_agrees(puzzle)
+}
+
+test "what-if follows a guess through several direct steps" {
+  chain = [". T . .  ?", "T . . .  ?", ". . . T  1", "1 ? ? ?"]
+  expect not can_solve(read_position(chain).0, :crowding)
+  expect deduced(chain, :what_if) == ["A T A _", "T _ _ _", "_ _ A T"]
+}
+
+// Puzzles like this one are rare. None turned up in 95,000 camps of up to 7 by 7.
+test "what-if doesn't follow a guess by crowding, even where that would finish the puzzle" {
+  (puzzle, _) = read_position([
+    ". . . . . . T .  ?",
+    ". . . . . T . .  ?",
+    ". T . . . . . .  0",
+    "T . T . . T . .  ?",
+    ". . . . . . T .  ?",
+    ". T . . . T . .  ?",
+    ". . . . T . . T  ?",
+    ". . T . . . . .  ?",
+    "? ? ? ? ? ? 1 ?",
+  ])
+
+  expect model.arrangements(puzzle).size == 1
+  expect not can_solve(puzzle, :what_if)
+  expect_camper_agrees(puzzle)
 }
