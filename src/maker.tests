@@ -1,3 +1,4 @@
+import ./camper { can_finish }
 import ./model
 import ./puzzle { Line }
 
@@ -47,6 +48,53 @@ test "hard and expert need their reasoning, and every count that they show" {
   for line in shown_lines(puzzle) {
     expect not solver.can_solve(puzzle.without_count(line), reasoning)
   }
+}
+
+fn needs_every_count(puzzle: Puzzle, skill: camper.Skill) -> Bool {
+  shown_lines(puzzle).all(line => not can_finish(puzzle.without_count(line), skill))
+}
+
+// README.md's table of grades, as judged by a camper and not by the solver that made the puzzle.
+fn expect_grade(puzzle: Puzzle, grade: Grade) {
+  lines = puzzle.site.width + puzzle.site.height
+  hidden = lines - shown_lines(puzzle).size
+  match grade {
+    :easy => expect hidden == 0 and can_finish(puzzle, :direct)
+    :medium => {
+      expect can_finish(puzzle, :direct)
+      expect hidden == lines / 2 or (hidden < lines / 2 and needs_every_count(puzzle, :direct))
+    }
+    :hard => {
+      expect can_finish(puzzle, :crowding) and not can_finish(puzzle, :direct)
+      expect needs_every_count(puzzle, :crowding)
+    }
+    :expert => {
+      expect can_finish(puzzle, :what_if) and not can_finish(puzzle, :crowding)
+      expect needs_every_count(puzzle, :what_if)
+    }
+  }
+}
+
+test "a camper finds each puzzle just as hard as its grade says" (
+  width: SmallSide,
+  height: SmallSide,
+  grade: Grade,
+  seed: u64,
+) {
+  set_time_limit(120s)
+  expect_grade(made(width, height, grade, seed).puzzle, grade)
+}
+
+test "the grades mean the same on a tiny or narrow site" {
+  (width, height) = each((3, 3), (4, 3), (2, 7), (15, 2))
+  grade = each(Grade.all)
+  expect_grade(made(width, height, grade, u64(each(0..5))).puzzle, grade)
+}
+
+test "medium stops short of half when no more counts can go" {
+  puzzle = made(8, 8, :medium, 23).puzzle
+  expect shown_lines(puzzle).size > 8
+  expect_grade(puzzle, :medium)
 }
 
 test "harder grades show fewer counts on the whole" {
