@@ -2,8 +2,8 @@
 import random { Rng }
 import ./planting { Camp }
 import ./puzzle { Puzzle, Site }
-import ./rules { has_at_most_one_arrangement, is_answer }
-import ./solver { Reasoning }
+import ./rules { has_at_most_one_arrangement, hidden_counts, is_answer, margins_fit }
+import ./solver { Reasoning, can_solve }
 
 // A large site rarely needs a second camp, but a tiny one may have no puzzle of a hard grade at
 // all.
@@ -39,6 +39,19 @@ pub fn make(recipe: Recipe) -> Edition? {
 
   claim if result is some(edition) { has_at_most_one_arrangement(edition.puzzle) }
 
+  // README.md's table of grades. This doesn't read Grade's columns, so that it checks them too.
+  claim if result is some(edition) {
+    puzzle = edition.puzzle
+    margins_fit(puzzle) and match recipe.grade {
+      :easy => can_solve(puzzle, :direct) and hidden_counts(puzzle) == 0
+      :medium => can_solve(puzzle, :direct)
+        and 2 * hidden_counts(puzzle) <= recipe.site.width + recipe.site.height
+      :hard => can_solve(puzzle, :crowding) and not can_solve(puzzle, :direct)
+      :expert => (can_solve(puzzle, :what_if) or can_solve(puzzle, :direct))
+        and not can_solve(puzzle, :crowding)
+    }
+  }
+
   // Each grade has its own stream, so that one grade's key doesn't give away another's.
   var rng = random.stream(recipe.seed, Int(recipe.grade))
   for _ in 0..max_camps {
@@ -55,6 +68,11 @@ pub fn make(recipe: Recipe) -> Edition? {
 fn erase_counts(whole: Puzzle, grade: Grade, edit rng: Rng) -> Puzzle {
   claim is_erased_from(result, whole)
   claim if has_at_most_one_arrangement(whole) { has_at_most_one_arrangement(result) }
+  claim result == whole or can_solve(result, grade.reasoning)
+  claim if grade.erasure == :nothing { result == whole }
+  claim if grade.erasure == :half {
+    2 * (hidden_counts(result) - hidden_counts(whole)) <= whole.site.width + whole.site.height
+  }
 
   var puzzle = whole, lines = whole.site.lines()
   rng.shuffle(edit lines)
@@ -64,10 +82,13 @@ fn erase_counts(whole: Puzzle, grade: Grade, edit rng: Rng) -> Puzzle {
     :all_it_can => lines.size
   }
 
+  spec most = allowance
   for line in lines {
+    invariant allowance >= 0 and hidden_counts(puzzle) + allowance <= hidden_counts(whole) + most
+
     if allowance == 0 { break }
     harder = puzzle.without_count(line)
-    if solver.can_solve(harder, grade.reasoning) {
+    if can_solve(harder, grade.reasoning) {
       puzzle = harder
       allowance -= 1
     }
@@ -89,6 +110,9 @@ spec fn keeps_some(counts: [Int?], whole: [Int?]) -> Bool {
 
 // A puzzle has to need its grade's reasoning, and not just allow it.
 fn is_hard_enough(puzzle: Puzzle, grade: Grade) -> Bool {
+  claim if result and grade == :hard { not can_solve(puzzle, :direct) }
+  claim if result and grade == :expert { not can_solve(puzzle, :crowding) }
+
   simpler = grade.reasoning.simpler else return true
-  not solver.can_solve(puzzle, simpler)
+  not can_solve(puzzle, simpler)
 }

@@ -1,7 +1,9 @@
 // Plants an answer: tents, each with a tree of its own.
 import random { Rng }
 import ./puzzle { Cell, Puzzle, Site }
-import ./rules { are_apart, are_beside, has_at_most_one_arrangement, is_answer, is_on }
+import ./rules {
+  are_apart, are_beside, has_at_most_one_arrangement, hidden_counts, is_answer, is_on, margins_fit,
+}
 import ./solver
 
 // The customary density for this puzzle, which is about as many tents as fit at random.
@@ -31,6 +33,7 @@ pub fn Camp.tents(self) -> List<Cell> { @pitches.map(pitch => pitch.tent) }
 pub fn Camp.puzzle(self) -> Puzzle {
   claim result.site == @site and result.trees == @pitches.map(pitch => pitch.tree)
   claim is_answer(result, @tents())
+  claim margins_fit(result) and hidden_counts(result) == 0
 
   Puzzle.counting(@site, @pitches.map(pitch => pitch.tree), @tents())
 }
@@ -41,12 +44,14 @@ pub fn Camp.puzzle(self) -> Puzzle {
 pub fn plant(site: Site, edit rng: Rng) -> Camp {
   claim result.site == site
   claim has_at_most_one_arrangement(result.puzzle())
+  claim solver.can_solve(result.puzzle(), :direct)
 
   var camp = Camp { site }
   camp.fill(site.cells(), edit rng)
   var undecided = camp.undecided_cells(), failures = 0
   loop {
     invariant if undecided.is_empty() { has_at_most_one_arrangement(camp.puzzle()) }
+    invariant if undecided.is_empty() { solver.can_solve(camp.puzzle(), :direct) }
 
     center = rng.choice(undecided) else return camp
     replanted = camp.replanted_around(center, edit rng)
@@ -67,6 +72,7 @@ pub fn plant(site: Site, edit rng: Rng) -> Camp {
 
 fn Camp.undecided_cells(self) -> List<Cell> {
   claim if result.is_empty() { has_at_most_one_arrangement(@puzzle()) }
+  claim if result.is_empty() { solver.can_solve(@puzzle(), :direct) }
 
   marks = solver.deduce(@puzzle(), :direct) else panic("a planted camp has an answer")
   marks.all(:open)

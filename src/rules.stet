@@ -40,6 +40,16 @@ pub spec fn counts_are_exact(puzzle: Puzzle, tents: [Cell]) -> Bool {
     }
 }
 
+// The margins have one place for each line, whether or not it holds a count.
+pub spec fn margins_fit(puzzle: Puzzle) -> Bool {
+  puzzle.row_counts.size == puzzle.site.height and puzzle.column_counts.size == puzzle.site.width
+}
+
+pub spec fn hidden_counts(puzzle: Puzzle) -> Int {
+  puzzle.row_counts.count(count => count is none)
+    + puzzle.column_counts.count(count => count is none)
+}
+
 pub spec fn is_on(site: Site, cell: Cell) -> Bool {
   0 <= cell.row < site.height and 0 <= cell.column < site.width
 }
