@@ -8,6 +8,31 @@ import ./sheet
 // A seed that the program picks is short enough to copy from a printed sheet.
 const fresh_seed_count = 1_000_000
 
+// What's proved of `make` holds for what a camper is handed, since nothing else is ever drawn.
+claim before sheet.draw_puzzle(recipe, puzzle) {
+  any maker.make(asked) returned made {
+    made is some(edition) and recipe == asked and puzzle == edition.puzzle
+  }
+}
+
+claim before sheet.draw_key(edition) { maker.make returned some(edition) }
+
+claim before plain_text.draw(puzzle, tents) {
+  any maker.make(_) returned made {
+    made is some(edition)
+      and puzzle == edition.puzzle
+      and (tents.is_empty() or tents == edition.answer.tents())
+  }
+}
+
+// A run makes one puzzle, so its sheet, its key and its printout all belong together.
+claim before maker.make(_) { not maker.make called }
+
+// Tents are drawn in the printout only on request.
+claim before plain_text.draw(_, tents) {
+  tents.is_empty() or any cli.read<Options>(_, _, _, _, _) returned options { options.answer }
+}
+
 // Makes a campsite puzzle, in which every tree needs a tent.
 data Options {
   width: Side = 8,       // how many columns
