@@ -45,6 +45,19 @@ test "a random puzzle names the seed that makes it again" with scenarios {
   })
 }
 
+test "runs without a seed don't keep making the same puzzle" with scenarios {
+  with_tool(() => {
+    expect Set.of(List.filled_by(10, _ => run_command("--grade easy").stdout)).size >= 9
+  })
+}
+
+test "the height is the width unless it's given" with scenarios {
+  with_tool(() => {
+    expect run_command("--width 5 --seed 1").stdout.starts_with("5 by 5, hard, no. 1\n")
+    expect run_command("--height 5 --seed 1").stdout.starts_with("8 by 5, hard, no. 1\n")
+  })
+}
+
 test "a bad option exits with 2, and a site that's too small for its grade with 1" with scenarios {
   with_tool(() => {
     expect run_command("--width 1")
@@ -70,6 +83,23 @@ test "--out saves the sheet and its key in a folder, which it makes" with scenar
       and svg.contains("#tree")
       and not svg.contains("#tent")
     expect read_file("{name}-key.svg") is some(key) and key.count("#tent") == 6
+  })
+}
+
+test "a recipe's printout and sheets are its own, and replace older files" with scenarios {
+  (grade, seed) = (each(Grade.all), each(u64(0), u64.max_value()))
+  recipe = Recipe { site: Site { width: 5, height: 7 }, grade, seed }
+  edition = maker.make(recipe) else panic("no puzzle was made")
+  name = "maps/tents-5x7-{grade.name}-{seed}"
+  with_tool(() => {
+    write_file("{name}.svg", "stale")
+    write_file("{name}-key.svg", "stale")
+    result = run_command("--width 5 --height 7 --grade {grade.name} --seed {seed} -o maps")
+    expect result.exit_code == 0
+    expect result.stdout
+      == "5 by 7, {grade.name}, no. {seed}\n\n{plain_text.draw(edition.puzzle).trim_end()}\n"
+    expect read_file("{name}.svg") == sheet.draw_puzzle(recipe, edition.puzzle)
+    expect read_file("{name}-key.svg") == sheet.draw_key(edition)
   })
 }
 

@@ -1,3 +1,4 @@
+import random
 import ./puzzle { Site }
 
 const trees = [Cell { row: 0, column: 1 }, Cell { row: 1, column: 2 }]
@@ -32,4 +33,35 @@ test "the columns widen for a count of two digits" {
   )
 
   expect draw(tall).starts_with(" T  .  1\n") and draw(tall).ends_with("\n 0 10\n")
+}
+
+// What's written in this span of a line, which may have ended before it.
+fn written(line: Str, start: Int, end: Int) -> Text { line.pad_end(end)[start..end].trim() }
+
+// The cells are scattered with no regard to the rules, so that counts of two digits are common.
+test "every symbol and count can be read back from its own row and column" {
+  var rng = random.new(each(0..200))
+  site = Site { width: rng.between(2, 30), height: rng.between(2, 30) }
+  cells = rng.sample(site.cells(), rng.between(0, site.cells().size))
+  (planted, pitched) = (cells[..cells.size / 2], cells[cells.size / 2..])
+  var puzzle = Puzzle.counting(site, planted, pitched)
+  for line in rng.sample(site.lines(), rng.between(0, site.lines().size)) {
+    puzzle = puzzle.without_count(line)
+  }
+
+  lines = draw(puzzle, pitched).lines()
+  expect lines.size == site.height + 1
+  step = if puzzle.column_counts.any(count => (count else 0) >= 10) { 3 } else { 2 }
+  for cell in site.cells() {
+    expect written(lines[cell.row], cell.column * step, (cell.column + 1) * step)
+      == if planted.has(cell) { "T" } else if pitched.has(cell) { "A" } else { "." }
+  }
+
+  for row, count in puzzle.row_counts {
+    expect written(lines[row], site.width * step, site.width * step + 4).to_int() == count
+  }
+
+  for column, count in puzzle.column_counts {
+    expect written(lines[site.height], column * step, (column + 1) * step).to_int() == count
+  }
 }
