@@ -21,7 +21,11 @@ const min_page_width = 600
 const ink = "#22382a"
 
 // Where the grid lies on the page.
-data Layout { site: Site, page_width: Int, page_height: Int, left: Int, top: Int }
+type Layout { site: Site, page_width: Int, page_height: Int, left: Int, top: Int }
+  claim @page_width % units_per_mm == 0 and @page_height % units_per_mm == 0
+  // The grid is on the page, with room for one more column and row, which hold the counts.
+  claim 0 < @left and @left + (@site.width + 1) * cell_size <= @page_width
+  claim 0 < @top and @top + (@site.height + 1) * cell_size <= @page_height
 
 fn Layout.new(site: Site) -> Layout {
   page_width = max(site.width * cell_size + 2 * margin, min_page_width)
@@ -35,7 +39,21 @@ fn Layout.new(site: Site) -> Layout {
 }
 
 fn Layout.center(self, cell: Cell) -> (Int, Int) {
+  // A whole cell around it is on the page, for a cell of the grid or the place of a count.
+  claim if 0 <= cell.column <= @site.width and 0 <= cell.row <= @site.height {
+    cell_size <= 2 * result.0 <= 2 * @page_width - cell_size
+      and cell_size <= 2 * result.1 <= 2 * @page_height - cell_size
+  }
+
   (@left + cell.column * cell_size + cell_size / 2, @top + cell.row * cell_size + cell_size / 2)
+}
+
+// The page's width and height on paper.
+fn Layout.millimeters(self) -> (Int, Int) {
+  // A cell prints 12 mm square.
+  claim result.0 * cell_size == 12 * @page_width and result.1 * cell_size == 12 * @page_height
+
+  (@page_width / units_per_mm, @page_height / units_per_mm)
 }
 
 // This isn't given the answer, so the sheet can't give it away.
@@ -74,6 +92,7 @@ pub fn draw_key(edition: Edition) -> Text {
 
 fn page(layout: Layout, caption: Str, notes: [Str], layers: [Html]) -> Text {
   (width, height) = (layout.page_width, layout.page_height)
+  (width_mm, height_mm) = layout.millimeters()
   middle = width / 2
   var footer = List<Html>()
   for at, note in notes {
@@ -82,7 +101,7 @@ fn page(layout: Layout, caption: Str, notes: [Str], layers: [Html]) -> Text {
   }
 
   document: Html = """
-    <svg xmlns="http://www.w3.org/2000/svg" viewBox="0 0 {width} {height}" width="{width / units_per_mm}mm" height="{height / units_per_mm}mm" font-family="Georgia, 'Liberation Serif', serif" text-anchor="middle" fill="{ink}">
+    <svg xmlns="http://www.w3.org/2000/svg" viewBox="0 0 {width} {height}" width="{width_mm}mm" height="{height_mm}mm" font-family="Georgia, 'Liberation Serif', serif" text-anchor="middle" fill="{ink}">
     {artwork}<rect width="{width}" height="{height}" fill="#fff"/>
     <text x="{middle}" y="68" font-size="38" font-weight="bold">A Tent for Every Tree</text>
     <text x="{middle}" y="100" font-size="18" font-style="italic">{caption}</text>

@@ -94,4 +94,57 @@ test "a key shows the same puzzle, with a rope from each tent to a tree of its o
   expect ropes.map(rope => rope.tent) == pictured(svg, "tent")
   model.expect_answer(read_puzzle(svg), pictured(svg, "tent"))
   expect pictured(svg, "tent") == edition.answer.tents()
+  expect svg.contains(">Key to {width} by {height}, {grade.name}, no. {seed}<")
+}
+
+// Up to 7 columns, the words set the page's width, and after that the grid does.
+fn both_sheets() -> List<Text> {
+  edition = made(each(2, 7, 8, 21), each(2, 13), :easy, 1)
+  [draw_puzzle(edition.recipe, edition.puzzle), draw_key(edition)]
+}
+
+// The width and height, in the units that everything on the page is placed by.
+fn page_size(svg: Str) -> (Int, Int) {
+  view_box = attribute(elements(svg, "<svg")[0], "viewBox")
+  ["0", "0", width, height] = view_box.words().list() else panic("the page is at {view_box}")
+  (number(width), number(height))
+}
+
+test "a cell prints 12 mm square" {
+  for svg in both_sheets() {
+    (width, height) = page_size(svg)
+    for (name, units) in [("width", width), ("height", height)] {
+      length = attribute(elements(svg, "<svg")[0], name)
+      expect length.ends_with("mm") and number(length.trim_suffix("mm")) * 60 == 12 * units
+    }
+  }
+}
+
+test "every picture and count has a whole cell's room on the page" {
+  for svg in both_sheets() {
+    (width, height) = page_size(svg)
+    for element in elements(svg, "<use") + elements(svg, "class='count'") {
+      expect 30 <= number(attribute(element, "x")) <= width - 30
+      expect 30 <= number(attribute(element, "y")) <= height - 30
+    }
+  }
+}
+
+test "every picture that a sheet places is in its artwork" {
+  for svg in both_sheets() {
+    for element in elements(svg, "<use") {
+      id = attribute(element, "href").trim_prefix("#")
+      expect elements(svg, " id=\"{id}\"").size == 1
+    }
+  }
+}
+
+test "the grid has a line between each two rows, and each two columns" {
+  for svg in both_sheets() {
+    site = read_puzzle(svg).site
+    (x, y) = (number(attribute(grid_frame(svg), "x")), number(attribute(grid_frame(svg), "y")))
+    across = List.filled_by(site.height - 1, n => "M{x} {y + 60 * (n + 1)}h{60 * site.width}")
+    down = List.filled_by(site.width - 1, n => "M{x + 60 * (n + 1)} {y}v{60 * site.height}")
+    expect elements(svg, " d=\"{(across + down).join("")}\"").size == 1
+  }
 }
