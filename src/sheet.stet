@@ -77,7 +77,8 @@ pub fn draw_key(edition: Edition) -> Text {
   layout = Layout(puzzle.site)
   notes = [
     "A rope ties each tent to its tree.",
-    "If your tents stand where these do, you're right, however you paired them.",
+    "If your tents stand where these do, you're right,",
+    "however you paired them with the trees.",
   ]
 
   ropes = answer.pitches.map(pitch => rope(layout, pitch))

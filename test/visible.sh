@@ -11,6 +11,12 @@ browser=$(command -v chromium || command -v chromium-browser || command -v googl
 "$PROGRAM" --width 2 --height 7 --grade medium --seed 18446744073709551615 --out sheets > /dev/null
 "$PROGRAM" --width 8 --height 6 --grade easy --seed 1 --out sheets > /dev/null
 
+# A machine that lacks the named fonts falls back on its own, which on Linux are these wide ones.
+for sheet in sheets/tents-2x7-*.svg; do
+  sed "s/Georgia, 'Liberation Serif'/DejaVu Serif/; s/Helvetica, Arial/DejaVu Sans/" "$sheet" \
+    > "${sheet%.svg}-fallback.svg"
+done
+
 {
   echo '<!doctype html><meta charset="utf-8"><body>'
   for sheet in sheets/*.svg; do
@@ -24,4 +30,4 @@ flags="--headless --disable-background-networking --user-data-dir=profile"
 [ "$(id -u)" -ne 0 ] || flags="$flags --no-sandbox"
 "$browser" $flags --dump-dom page.html > report 2> browser.log
 
-grep -q '<body>4 sheets can be seen</body>' report || { cat report; exit 1; }
+grep -q '<body>6 sheets can be seen</body>' report || { cat report; exit 1; }
