@@ -72,6 +72,17 @@ test "expert no. 482913 keeps its key" {
     """
 }
 
+// Hardly any seed makes the planting take a worse camp to get out of a dead end. This one does.
+test "a camp that met a dead end keeps its key" {
+  expect key(2, 3, :easy, 29409) == """
+    . .  0
+    A T  1
+    . .  0
+    1 0
+
+    """
+}
+
 // These have the ends of the range that the program picks from, and of what --seed takes.
 const seeds: List<u64> = [0, 1, 2, 3, 999_999, 1 << 32, u64.max_value()]
 
@@ -80,7 +91,7 @@ fn checksum(width: Int, height: Int, grade: Grade) -> u32 {
   crc.crc32(0, seeds.map(seed => key(width, height, grade, seed)).join("\n"))
 }
 
-// Tiny sites need many camps, narrow ones meet dead ends, and large ones need many repairs.
+// Tiny sites need many camps, and large ones need many repairs.
 test checksum {
   2, 3, :easy     => 0x5a21f3c0
   2, 3, :medium   => 0x18bfe197
