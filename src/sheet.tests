@@ -73,6 +73,12 @@ test "a sheet shows its puzzle, and no tent" (
   expect svg.contains(">{width} by {height}, {grade.name}, no. {seed}<")
 }
 
+test "a sheet tells a camper all three rules" {
+  edition = made(5, 5, :easy, 1)
+  svg = draw_puzzle(edition.recipe, edition.puzzle)
+  expect svg.contains(each("its own tent, directly beside", "never touch", "counts the tents"))
+}
+
 // A rope's path begins "M x y Q x y x y", from its tent by way of a bend to its tree.
 fn read_rope(svg: Str, element: Str) -> Pitch {
   path = attribute(element, "d")
