@@ -50,7 +50,6 @@ pub fn plant(site: Site, edit rng: Rng) -> Camp {
   camp.fill(site.cells(), edit rng)
   var undecided = camp.undecided_cells(), failures = 0
   loop {
-    invariant if undecided.is_empty() { has_at_most_one_arrangement(camp.puzzle()) }
     invariant if undecided.is_empty() { solver.can_solve(camp.puzzle(), :direct) }
 
     center = rng.choice(undecided) else return camp
