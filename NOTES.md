@@ -15,6 +15,7 @@
 6. The key is the answer to my puzzle, with a rope from each tent to its tree, and the puzzle itself
    gives nothing away.
 7. The size, grade and number on my sheet make the same puzzle and key again, in any later version.
+8. All that's on a sheet can be seen, and lies on its page.
 
 ## Other rules
 - `--out` makes its folder, and saves `tents-8x8-hard-7-key.svg` and then `tents-8x8-hard-7.svg`, named

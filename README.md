@@ -40,9 +40,25 @@ The last holds because no deduction ever rules out a real answer. One step in th
 every call: when the search for a pairing fails, its reason is counted again by proved code, and the
 program would stop if the reason were wrong.
 
+These are proved too, each as far as it says:
+- **Grades.** An easy puzzle hides no count, and a medium one at most half. The program's solver
+  finishes each puzzle with no more than its grade's reasoning, and can't finish a hard or expert
+  one with that of the grade below. That the solver reasons as the table says is only tested.
+- **The command** makes at most one puzzle in a run, and passes just that one to be drawn as text, as
+  a sheet and as a key. It passes the tents to be drawn as text only with `--answer`. What's drawn
+  from them, and which file it goes in, is only tested.
+- **The layout** has room on the page for the whole grid and its counts, and its size in millimeters
+  makes a cell 12 mm square. That the SVG follows the layout is only tested.
+
 ## What's only tested
-- That a puzzle is found at all, with about one tent to five cells.
-- That a puzzle can be solved by its grade's reasoning, and that a hard or expert one needs that
-  reasoning and each count that it shows.
-- That the text and the SVG sheets draw the puzzle, its tents and its ropes in the right places.
+- That a puzzle is found at all, and that a large site has about one tent to five cells.
+- That each kind of reasoning deduces what the table says and no more, that medium hides as near to
+  half as it can, and that a hard or expert puzzle needs each count that it shows. The judge is a
+  second solver, src/camper.tests, which shares no code with the first.
+- That a sheet's number still makes its key. src/reprints.tests pins some 170 recipes, in all grades.
+- That the text and the SVG sheets draw the puzzle, its tents and its ropes in the right places, and
+  that both sheets carry their size, grade and number.
+- That the pictures, counts, ropes, grid lines and words can be seen, even in gray, that nothing runs
+  off the page, and that a puzzle's empty cells are blank. test/visible.sh draws two puzzles and
+  their keys in Chromium, and is skipped if that isn't installed. No test uses a printer.
 - The options, the files and the exit codes.
