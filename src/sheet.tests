@@ -79,6 +79,11 @@ test "a sheet tells a camper all three rules" {
   expect svg.contains(each("its own tent, directly beside", "never touch", "counts the tents"))
 }
 
+test "a sheet rules out a tent that has no tree" {
+  edition = made(8, 8, :hard, 1)
+  expect draw_puzzle(edition.recipe, edition.puzzle).contains("no other tents")
+}
+
 // A rope's path begins "M x y Q x y x y", from its tent by way of a bend to its tree.
 fn read_rope(svg: Str, element: Str) -> Pitch {
   path = attribute(element, "d")
