@@ -1,0 +1,73 @@
+// What's proved goes by rules.stet, but a camper has only the words on the sheet. So this solves a
+// puzzle by just the rules that its sheet states.
+import ./maker { Grade, Recipe }
+import ./puzzle { Cell, Puzzle, Site }
+import ./sheet
+
+// If you reword one of these, check that the search below still does what it says.
+table Rule  | sentence: Str {
+  own_tent  | "Give each tree its own tent, directly beside it, above it or below it"
+  no_spares | "Pitch no other tents"
+  apart     | "Tents never touch each other, even at a corner"
+  counts    | "Each number in the margin counts the tents in its row or column"
+}
+
+// All the words after the title and the caption are rules.
+fn stated_rules(svg: Str) -> List<Rule> {
+  lines = svg.lines().filter(line => line.starts_with("<text") and not line.contains("'count'"))
+  var rules = List<Rule>()
+  for line in lines[2..] {
+    words = line.trim_suffix(".</text>").cut('>').1 else panic("no words in {line}")
+    for sentence in words.split('.') {
+      rule = Rule.all.first_where(rule => rule.sentence == sentence.trim())
+        else panic("unknown rule: {sentence}")
+      rules.push(rule)
+    }
+  }
+
+  rules
+}
+
+// Every way to add tents on the free cells that these rules allow.
+fn allowed(rules: [Rule], puzzle: Puzzle, free: [Cell], tents: [Cell]) -> List<Set<Cell>> {
+  cell = free.first() else {
+    return if is_finished(rules, puzzle, tents) { [Set.of(tents)] } else { [] }
+  }
+
+  without = allowed(rules, puzzle, free[1..], tents)
+  if rules.has(:apart) and tents.any(tent => tent.touches(cell)) { return without }
+  without + allowed(rules, puzzle, free[1..], tents + [cell])
+}
+
+fn is_finished(rules: [Rule], puzzle: Puzzle, tents: [Cell]) -> Bool {
+  if rules.has(:no_spares) and tents.size > puzzle.trees.size { return false }
+  if rules.has(:own_tent) and not have_own_tents(puzzle.trees, tents) { return false }
+  not rules.has(:counts) or puzzle.site.lines().all(line => {
+    count = puzzle.count(line) else return true
+    count == tents.count(tent => line.has(tent))
+  })
+}
+
+fn have_own_tents(trees: [Cell], tents: [Cell]) -> Bool {
+  tree = trees.first() else return true
+  tents.any(tent => {
+    tent.is_beside(tree) and have_own_tents(trees[1..], tents.filter(other => other != tent))
+  })
+}
+
+// The search tries a tent on every cell, so it needs a small site. These have all the grades.
+type SmallSide = Int where 3 <= it <= 5
+
+test "the rules on a sheet allow its key, and nothing else" (
+  width: SmallSide,
+  height: SmallSide,
+  grade: Grade,
+  seed: u64,
+) {
+  recipe = Recipe { site: Site { width, height }, grade, seed }
+  edition = maker.make(recipe) else panic("no puzzle was made")
+  puzzle = edition.puzzle
+  rules = stated_rules(sheet.draw_puzzle(recipe, puzzle))
+  free = puzzle.site.cells().filter(cell => not puzzle.trees.has(cell))
+  expect allowed(rules, puzzle, free, []) == [Set.of(edition.answer.tents())]
+}
