@@ -16,6 +16,7 @@
    gives nothing away.
 7. The size, grade and number on my sheet make the same puzzle and key again, in any later version.
 8. All that's on a sheet can be seen, and lies on its page.
+9. The rules on my sheet are all that I need. If my tents obey them, they stand where the key's do.
 
 ## Other rules
 - `--out` makes its folder, and saves `tents-8x8-hard-7-key.svg` and then `tents-8x8-hard-7.svg`, named

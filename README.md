@@ -1,7 +1,8 @@
 # A Tent for Every Tree
 
 Makes campsite puzzles for the back of a site map. Each tree needs its own tent directly beside it,
-tents can't touch even at a corner, and a number in the margin counts the tents in its line.
+and there are no other tents. Tents can't touch even at a corner, and a number in the margin counts
+the tents in its line.
 
     stet build -o tmp/tents
     tmp/tents                                          # a new 8 by 8 puzzle, as text

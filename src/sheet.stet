@@ -61,7 +61,7 @@ pub fn draw_puzzle(recipe: Recipe, puzzle: Puzzle) -> Text {
   layout = Layout(puzzle.site)
   rules = [
     "Give each tree its own tent, directly beside it, above it or below it.",
-    "Tents never touch each other, even at a corner.",
+    "Pitch no other tents. Tents never touch each other, even at a corner.",
     "Each number in the margin counts the tents in its row or column.",
   ]
 

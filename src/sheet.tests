@@ -73,7 +73,7 @@ test "a sheet shows its puzzle, and no tent" (
   expect svg.contains(">{width} by {height}, {grade.name}, no. {seed}<")
 }
 
-test "a sheet tells a camper all three rules" {
+test "a sheet gives the rules for trees, touching and counts" {
   edition = made(5, 5, :easy, 1)
   svg = draw_puzzle(edition.recipe, edition.puzzle)
   expect svg.contains(each("its own tent, directly beside", "never touch", "counts the tents"))
