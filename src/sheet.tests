@@ -108,6 +108,15 @@ test "a key shows the same puzzle, with a rope from each tent to a tree of its o
   expect svg.contains(">Key to {width} by {height}, {grade.name}, no. {seed}<")
 }
 
+test "both sheets show a count of two digits in full" {
+  (width, height) = each((3, 60), (60, 3))
+  edition = made(width, height, :easy, 1)
+  puzzle = edition.puzzle
+  expect puzzle.site.lines().any(line => puzzle.count(line) is some(count) and count >= 10)
+  expect read_puzzle(draw_puzzle(edition.recipe, puzzle)) == puzzle
+  expect read_puzzle(draw_key(edition)) == puzzle
+}
+
 // Up to 7 columns, the words set the page's width, and after that the grid does.
 fn both_sheets() -> List<Text> {
   edition = made(each(2, 7, 8, 21), each(2, 13), :easy, 1)
