@@ -83,6 +83,17 @@ test "a camp that met a dead end keeps its key" {
     """
 }
 
+// This takes 1,250 camps, the most of any seed below a million at its size and grade.
+test "a puzzle that took many camps keeps its key" {
+  expect key(3, 3, :expert, 6635) == """
+    . T A  1
+    T . .
+    A . .
+    1
+
+    """
+}
+
 // These have the ends of the range that the program picks from, and of what --seed takes.
 const seeds: List<u64> = [0, 1, 2, 3, 999_999, 1 << 32, u64.max_value()]
 
