@@ -8,7 +8,7 @@ import ./sheet
 // A seed that the program picks is short enough to copy from a printed sheet.
 const fresh_seed_count = 1_000_000
 
-// What's proved of `make` holds for what a camper is handed, since nothing else is ever drawn.
+// Only what `make` returned is passed on to be drawn. Where each drawing goes is only tested.
 claim before sheet.draw_puzzle(recipe, puzzle) {
   any maker.make(asked) returned made {
     made is some(edition) and recipe == asked and puzzle == edition.puzzle

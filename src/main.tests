@@ -51,6 +51,13 @@ test "runs without a seed don't keep making the same puzzle" with scenarios {
   })
 }
 
+test "a seed that the program picks has up to six digits" with scenarios {
+  with_tool(() => {
+    captions: List<Text> = List.filled_by(20, _ => run_command("--grade easy").stdout.lines()[0])
+    expect captions.map(caption => caption.trim_prefix("8 by 8, easy, no. ").size).max() == 6
+  })
+}
+
 test "the height is the width unless it's given" with scenarios {
   with_tool(() => {
     expect run_command("--width 5 --seed 1").stdout.starts_with("5 by 5, hard, no. 1\n")
@@ -100,6 +107,26 @@ test "a recipe's printout and sheets are its own, and replace older files" with 
       == "5 by 7, {grade.name}, no. {seed}\n\n{plain_text.draw(edition.puzzle).trim_end()}\n"
     expect read_file("{name}.svg") == sheet.draw_puzzle(recipe, edition.puzzle)
     expect read_file("{name}-key.svg") == sheet.draw_key(edition)
+  })
+}
+
+type MapSide = Int where 3 <= it <= 14
+
+test "the puzzle's file never holds its key, whatever the options" (
+  width: MapSide,
+  height: MapSide,
+  grade: Grade,
+  seed: u64,
+  shows_answer: Bool,
+) with scenarios {
+  name = "maps/tents-{width}x{height}-{grade.name}-{seed}"
+  arguments = "--width {width} --height {height} --grade {grade.name} --seed {seed} --out maps"
+  with_tool(() => {
+    expect run_command(if shows_answer { "{arguments} --answer" } else { arguments }).exit_code == 0
+    svg = read_file("{name}.svg") else panic("no sheet")
+    key = read_file("{name}-key.svg") else panic("no key")
+    expect not svg.contains("#tent") and not svg.contains("rope")
+    expect key.count("#tent") == svg.count("#tree") > 0
   })
 }
 
