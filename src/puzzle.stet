@@ -99,8 +99,8 @@ pub fn Puzzle.counting(site: Site, trees: [Cell], tents: [Cell]) -> Puzzle {
 // The number in this line's margin, if it has one.
 pub fn Puzzle.count(self, line: Line) -> Int? {
   match line {
-    :row(row) => try @row_counts.get(row)
-    :column(column) => try @column_counts.get(column)
+    :row(row) => @row_counts[row]
+    :column(column) => @column_counts[column]
   }
 }
 
