@@ -4,6 +4,16 @@
 - **Does "as many counts as deduction allows" mean the fewest possible?** It's taken to mean that no
   count that's left could be erased too. Erasing in another order might leave fewer.
 - **Do all grades hide counts?** The spec erases them "for harder grades", so the easiest hides none.
+- **Must a harder puzzle always hide more counts?** A grade goes by its reasoning, so about 2 in 100
+  hard 8 by 8 puzzles hide no more than medium's half, and no. 249 hides fewer. Passing over those
+  would give their numbers other puzzles, against rule 7.
+- **Should deduction add up the counts?** No grade uses the fact that the rows, or the columns, add up
+  to the number of trees. So 2 by 9, hard, no. 80 shows both column counts, though either gives the
+  other. Using it would hide more, but would change printed puzzles too.
+- **Should a huge site be refused?** A side may be up to 65,535, but a site much over 50 by 50 runs
+  for a very long time in silence, or out of memory. The alternative is a limit, with exit code 2.
+- **Should a sheet shrink to fit the paper?** It grows with the site, and from 16 columns it's wider
+  than A4 or Letter.
 
 ## Rules that must always hold
 1. Every tree has its own tent directly beside it, and every tent has its own tree.
@@ -11,7 +21,7 @@
 3. Every printed count is exact.
 4. There is only one arrangement of tents. Tying the same tents to other trees is the same answer.
 5. I can finish a puzzle by the reasoning that its grade names, and the harder grades leave no count
-   that I could have done without.
+   that this reasoning could have done without.
 6. The key is the answer to my puzzle, with a rope from each tent to its tree, and the puzzle itself
    gives nothing away.
 7. The size, grade and number on my sheet make the same puzzle and key again, in any later version.
@@ -21,11 +31,13 @@
 ## Other rules
 - `--out` makes its folder, and saves `tents-8x8-hard-7-key.svg` and then `tents-8x8-hard-7.svg`, named
   for the size, grade and seed. It replaces files of those names.
-- The exit code is 2 for a bad option, and 3 if a sheet can't be saved.
-- If 2,000 plantings give no puzzle that's hard enough for its grade, as on a 2 by 2 site, the command
-  exits with 1. It doesn't pass off an easier one.
+- The exit code is 2 for a bad option, 3 if a sheet can't be saved, and 101 if the printout can't be
+  written.
+- If 2,000 plantings give no puzzle that's hard enough for its grade, the command exits with 1. It
+  doesn't pass off an easier one. A 2 by 2 site has no hard or expert puzzle, and 2 by 3 no expert.
 - A side has at least 2 cells. The height is the width unless it's given.
-- The same seed gives a different campsite in each grade, so one grade's key doesn't spoil another.
+- Each grade plants its own campsite from a seed, so one grade's key doesn't spoil another. On a tiny
+  site, such as 4 by 4, two may match by chance.
 - A hard or expert puzzle may show no counts at all, if its trees alone decide it.
 - The key shows the same counts as its puzzle. Where tents can be paired in two ways, it shows one.
 - A cell prints 12 mm wide.

@@ -28,8 +28,8 @@ grade, to make that puzzle or its key again.
 | `hard` (the default) | until no more can go | Also crowding: a tent here would clear cells around it that a tree or a line can't spare |
 | `expert` | until no more can go | Also what-if: following a guess by direct steps ends in a contradiction |
 
-A site of up to 20 by 20 takes a second or two at most. One of 50 by 50 takes from half a minute to
-three minutes, and larger ones aren't practical.
+A site of up to 20 by 20 usually takes under a second, and a rare expert one about five. One of 50
+by 50 takes from half a minute to a few minutes, and larger ones aren't practical.
 
 ## What's proved
 For every puzzle that's made, of any size, grade and seed, by the rules in src/rules.stet:
@@ -52,7 +52,10 @@ These are proved too, each as far as it says:
   makes a cell 12 mm square. That the SVG follows the layout is only tested.
 
 ## What's only tested
-- That a puzzle is found at all, and that a large site has about one tent to five cells.
+- That a puzzle is found at all, that it has any trees, and that a large site has about one tent to
+  five cells.
+- That the rules printed on a sheet are the ones that the proofs go by. src/printed_rules.tests solves
+  small puzzles by just those words.
 - That each kind of reasoning deduces what the table says and no more, that medium hides as near to
   half as it can, and that a hard or expert puzzle needs each count that it shows. The judge is a
   second solver, src/camper.tests, which shares no code with the first.

@@ -37,7 +37,7 @@ claim before plain_text.draw(_, tents) {
 data Options {
   width: Side = 8,       // how many columns
   height: Side?,         // how many rows, if not the same as the width
-  grade: Grade = :hard,  // harder grades hide more counts
+  grade: Grade = :hard,  // harder grades tend to hide more counts
   seed: u64?,            // make the puzzle with this number again, in place of a random one
   answer: Bool,          // print the answer below the puzzle
   out: cli.File?,        // save the puzzle and its key as SVG in this folder
