@@ -1,19 +1,8 @@
 # Notes
 
 ## Open questions
-- **Does "as many counts as deduction allows" mean the fewest possible?** It's taken to mean that no
-  count that's left could be erased too. Erasing in another order might leave fewer.
-- **Do all grades hide counts?** The spec erases them "for harder grades", so the easiest hides none.
-- **Must a harder puzzle always hide more counts?** A grade goes by its reasoning, so about 2 in 100
-  hard 8 by 8 puzzles hide no more than medium's half, and no. 249 hides fewer. Passing over those
-  would give their numbers other puzzles, against rule 7.
-- **Should deduction add up the counts?** No grade uses the fact that the rows, or the columns, add up
-  to the number of trees. So 2 by 9, hard, no. 80 shows both column counts, though either gives the
-  other. Using it would hide more, but would change printed puzzles too.
 - **Should a huge site be refused?** A side may be up to 65,535, but a site much over 50 by 50 runs
   for a very long time in silence, or out of memory. The alternative is a limit, with exit code 2.
-- **Should a sheet shrink to fit the paper?** It grows with the site, and from 16 columns it's wider
-  than A4 or Letter.
 
 ## Rules that must always hold
 1. Every tree has its own tent directly beside it, and every tent has its own tree.
@@ -38,6 +27,13 @@
 - A side has at least 2 cells. The height is the width unless it's given.
 - Each grade plants its own campsite from a seed, so one grade's key doesn't spoil another. On a tiny
   site, such as 4 by 4, two may match by chance.
+- "As many counts as deduction allows" means that no count that's left could be erased too. It needn't
+  be the fewest possible.
+- An easy puzzle hides no count.
+- A grade goes by its reasoning, so a hard puzzle needn't hide more than a medium one.
+- No grade reasons from the total of the counts, so a puzzle may show one that subtraction would give.
+- A rare seed plants few tents for its site, and isn't passed over for that.
 - A hard or expert puzzle may show no counts at all, if its trees alone decide it.
 - The key shows the same counts as its puzzle. Where tents can be paired in two ways, it shows one.
-- A cell prints 12 mm wide.
+- A sheet doesn't shrink by itself. A cell prints 12 mm wide, so from 16 columns a sheet is wider than
+  A4 or Letter.
