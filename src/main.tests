@@ -65,6 +65,35 @@ test "the height is the width unless it's given" with scenarios {
   })
 }
 
+test "a site may be 50 cells wide" with scenarios {
+  stdout = """
+    50 by 2, expert, no. 1
+
+    . . . . T T . . . . . T . . T . . . T . T . . . . . . . . T . . . . . . . . . . . . T . T . . . . T
+    . T . . . . . . T . T . . . . . T . . . . . T . . T T . . . . . T . . . . . T . . . . . . . T . . .  10
+                        0   1             0   1                   1                           1
+
+    """
+  with_tool(() => {
+    expect run_command("--width 50 --height 2 --grade expert --seed 1") == CommandResult { stdout }
+  })
+}
+
+test "a site may be 50 cells high" with scenarios {
+  rows_by_tens = [
+    " .  .  0| .  .  1| T  .  0| .  .  0| .  .  1| .  T  0| .  .  1| T  .  0| .  .  0| .  .  1",
+    " T  .  0| .  .  0| T  .  1| .  T  0| .  .  1| .  T  0| .  .  1| .  .  0| T  .  0| .  .  1",
+    " .  .  0| .  .  1| .  T  0| .  T  1| .  .  0| .  .  0| .  .  0| T  .  1| .  .  0| T  .  1",
+    " .  .  0| .  T  0| .  .  1| .  .  0| .  .  1| .  T  0| .  T  1| .  .  0| .  .  0| .  .  1",
+    " T  .  0| .  .  0| T  .  0| .  .  1| .  .  0| .  T  1| .  .  0| .  .  1| .  T  0| T  .  1",
+  ]
+
+  stdout = "2 by 50, easy, no. 1\n\n{rows_by_tens.join("|").replace("|", "\n")}\n 9 11\n"
+  with_tool(() => {
+    expect run_command("--width 2 --height 50 --grade easy --seed 1") == CommandResult { stdout }
+  })
+}
+
 test "a bad option exits with 2, and a site that's too small for its grade with 1" with scenarios {
   with_tool(() => {
     expect run_command("--width 1")

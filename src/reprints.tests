@@ -128,4 +128,12 @@ test checksum {
   13, 11, :medium => 0x03c5a2cf
   13, 11, :hard   => 0xfaac52cf
   13, 11, :expert => 0xa4e28678
+  50, 2, :easy    => 0x9f77ab3e
+  50, 2, :medium  => 0x0691e32a
+  50, 2, :hard    => 0x9e48d6ca
+  50, 2, :expert  => 0x84c76914
+  2, 50, :easy    => 0xd0fe8641
+  2, 50, :medium  => 0xa6b04666
+  2, 50, :hard    => 0x08565733
+  2, 50, :expert  => 0xf173664c
 }
