@@ -94,6 +94,39 @@ test "a site may be 50 cells high" with scenarios {
   })
 }
 
+fn file_and_folder_count() -> Int {
+  scenarios.main_host().edit_disk(disk => disk.files.size + disk.folders.size)
+}
+
+fn expect_refused(arguments: Str, message: Str) {
+  count_before = file_and_folder_count()
+  expect run_command(arguments)
+    == CommandResult { exit_code: 2, stderr: "tents: {message} (see --help)\n" }
+  expect file_and_folder_count() == count_before
+}
+
+test "a site with a side over 50 is refused, and leaves nothing behind" with scenarios {
+  with_tool(() => {
+    for (arguments, option) in [
+      ("--width 51 --height 2 --grade easy --seed 1 --out sheets", "--width"),
+      ("--width 2 --height 51 --grade easy --seed 1", "--height"),
+      ("--width 88 --seed 1", "--width"),
+      ("--width 65535 --grade easy --seed 1", "--width"),
+    ] {
+      expect_refused(arguments, "{option} must be 2 to 50")
+    }
+  })
+}
+
+test "the help gives the range of each side" with scenarios {
+  with_tool(() => {
+    help = run_command("--help").stdout
+    for option in ["--width", "--height"] {
+      expect help.lines().any(line => line.contains(option) and line.contains("(2 to 50)"))
+    }
+  })
+}
+
 test "a bad option exits with 2, and a site that's too small for its grade with 1" with scenarios {
   with_tool(() => {
     expect run_command("--width 1")
