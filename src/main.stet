@@ -28,6 +28,13 @@ claim before plain_text.draw(puzzle, tents) {
 // A run makes one puzzle, so its sheet, its key and its printout all belong together.
 claim before maker.make(_) { not maker.make called }
 
+// No work starts on a site that's too large to finish. The limit is written out, to check Side's.
+claim before maker.make(recipe) { recipe.site.width <= 50 and recipe.site.height <= 50 }
+
+// A run that makes no puzzle leaves no folder or file behind.
+claim before save_sheets(_, edition) { maker.make returned some(edition) }
+claim never uses files except [save_sheets]
+
 // Tents are drawn in the printout only on request.
 claim before plain_text.draw(_, tents) {
   tents.is_empty() or any cli.read<Options>(_, _, _, _, _) returned options { options.answer }

@@ -118,6 +118,36 @@ test "a site with a side over 50 is refused, and leaves nothing behind" with sce
   })
 }
 
+// Asks for a site whose other side is as short as can be.
+fn narrow_site(option: Str, length: Str) -> Text {
+  other = if option == "--width" { "--height" } else { "--width" }
+  "{option} {length} {other} 2 --grade easy --seed 1 --out sheets"
+}
+
+test "a side is taken just if it has 2 to 50 cells" with scenarios {
+  (option, length) = (each("--width", "--height"), each(-1..=70))
+  arguments = narrow_site(option, "{length}")
+  with_tool(() => {
+    if 2 <= length <= 50 {
+      expect run_command(arguments).exit_code == 0
+    } else {
+      expect_refused(arguments, "{option} must be 2 to 50")
+    }
+  })
+}
+
+test "a refusal names the range, however many digits the side has" with scenarios {
+  option = each("--width", "--height")
+  length = "{each("", "-")}{"9".repeat(each(2..=40))}"
+  with_tool(() => expect_refused(narrow_site(option, length), "{option} must be 2 to 50"))
+}
+
+test "a refusal names the range if the side isn't an integer" with scenarios {
+  option = each("--width", "--height")
+  arguments = narrow_site(option, each("8.5", "1e3", "wide"))
+  with_tool(() => expect_refused(arguments, "{option} has to be an integer from 2 to 50"))
+}
+
 test "the help gives the range of each side" with scenarios {
   with_tool(() => {
     help = run_command("--help").stdout
