@@ -1,9 +1,5 @@
 # Notes
 
-## Open questions
-- **Should a huge site be refused?** A side may be up to 65,535, but a site much over 50 by 50 runs
-  for a very long time in silence, or out of memory. The alternative is a limit, with exit code 2.
-
 ## Rules that must always hold
 1. Every tree has its own tent directly beside it, and every tent has its own tree.
 2. No two tents touch, even at a corner.
@@ -13,9 +9,11 @@
    that this reasoning could have done without.
 6. The key is the answer to my puzzle, with a rope from each tent to its tree, and the puzzle itself
    gives nothing away.
-7. The size, grade and number on my sheet make the same puzzle and key again, in any later version.
+7. For sides of up to 50, the size, grade and number on my sheet make the same puzzle and key again,
+   in any later version.
 8. All that's on a sheet can be seen, and lies on its page.
 9. The rules on my sheet are all that I need. If my tents obey them, they stand where the key's do.
+10. A site with a side over 50 is refused at once, and leaves nothing behind.
 
 ## Other rules
 - `--out` makes its folder, and saves `tents-8x8-hard-7-key.svg` and then `tents-8x8-hard-7.svg`, named
@@ -24,7 +22,9 @@
   written.
 - If 2,000 plantings give no puzzle that's hard enough for its grade, the command exits with 1. It
   doesn't pass off an easier one. A 2 by 2 site has no hard or expert puzzle, and 2 by 3 no expert.
-- A side has at least 2 cells. The height is the width unless it's given.
+- A width or height that isn't 2 to 50 is a bad option, however short the other side is. The message
+  names the option and the range, and nothing goes to standard output.
+- The height is the width unless it's given.
 - Each grade plants its own campsite from a seed, so one grade's key doesn't spoil another. On a tiny
   site, such as 4 by 4, two may match by chance.
 - "As many counts as deduction allows" means that no count that's left could be erased too. It needn't

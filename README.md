@@ -28,8 +28,9 @@ grade, to make that puzzle or its key again.
 | `hard` (the default) | until no more can go | Also crowding: a tent here would clear cells around it that a tree or a line can't spare |
 | `expert` | until no more can go | Also what-if: following a guess by direct steps ends in a contradiction |
 
-A site of up to 20 by 20 usually takes under a second, and a rare expert one about five. One of 50
-by 50 takes from half a minute to a few minutes, and larger ones aren't practical.
+A side has 2 to 50 cells, and any other width or height is refused. A site of up to 20 by 20 usually
+takes under a second, and a rare expert one about five. The largest, 50 by 50, takes from half a
+minute to a few minutes.
 
 ## What's proved
 For every puzzle that's made, of any size, grade and seed, by the rules in src/rules.stet:

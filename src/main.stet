@@ -2,7 +2,7 @@ import cli
 import io
 import ./maker { Edition, Grade, Recipe }
 import ./plain_text
-import ./puzzle { Side, Site }
+import ./puzzle { Side, Site, max_side, min_side }
 import ./sheet
 
 // A seed that the program picks is short enough to copy from a printed sheet.
@@ -53,7 +53,7 @@ data Options {
 Options is cli.Cli { grade as "--grade", out as "-o --out FOLDER" }
 
 fn main() -> u8 {
-  options = cli.read<Options>("tents") catch e { return cli.report(e) }
+  options = cli.read<Options>("tents") catch e { return cli.report(with_side_range(e)) }
   recipe = Recipe {
     site: Site { width: options.width, height: options.height else options.width },
     grade: options.grade,
@@ -71,6 +71,17 @@ fn main() -> u8 {
 
   Console.print(printout(edition, options.answer).trim_end())
   0
+}
+
+// cli leaves the range out of its message for a side that doesn't fit an Int, or isn't an integer.
+fn with_side_range(refusal: cli.Error) -> cli.Error {
+  if refusal.name.unquoted() is not ("--width" | "--height") { return refusal }
+  range: LogLine = "{min_side} to {max_side}"
+  match refusal.reason {
+    :invalid => cli.invalid("tents", "{refusal.name} must be {range}")
+    :bad_number => cli.invalid("tents", "{refusal.name} has to be an integer from {range}")
+    else => refusal
+  }
 }
 
 fn printout(edition: Edition, shows_answer: Bool) -> Text {

@@ -148,6 +148,13 @@ test "a refusal names the range if the side isn't an integer" with scenarios {
   with_tool(() => expect_refused(arguments, "{option} has to be an integer from 2 to 50"))
 }
 
+test "only a side's value is held to that range" with scenarios {
+  with_tool(() => {
+    expect_refused("--seed many", "--seed has to be an integer")
+    expect run_command("--width").stderr.contains("--width needs a value")
+  })
+}
+
 test "the help gives the range of each side" with scenarios {
   with_tool(() => {
     help = run_command("--help").stdout
@@ -160,7 +167,7 @@ test "the help gives the range of each side" with scenarios {
 test "a bad option exits with 2, and a site that's too small for its grade with 1" with scenarios {
   with_tool(() => {
     expect run_command("--width 1")
-      == CommandResult { exit_code: 2, stderr: "tents: --width must be 2 to 65535 (see --help)\n" }
+      == CommandResult { exit_code: 2, stderr: "tents: --width must be 2 to 50 (see --help)\n" }
     for arguments in ["--height 0", "--grade tricky", "--seed -1", "extra"] {
       result = run_command(arguments)
       expect result.exit_code == 2 and result.stdout == ""

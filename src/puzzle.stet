@@ -1,7 +1,11 @@
 // A puzzle, and the geometry of its campsite.
 
-// The upper limit only keeps the arithmetic on cells from overflowing.
-pub type Side = Int where 2 <= it <= 65_535
+pub const min_side = 2
+
+// The time to make a puzzle grows steeply with its site, and can be minutes at this size.
+pub const max_side = 50
+
+pub type Side = Int where min_side <= it <= max_side
 
 // Rows and columns are numbered from 0, at the top left. A cell may lie outside the campsite.
 pub data Cell { row: Int, column: Int }

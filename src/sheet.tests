@@ -109,7 +109,7 @@ test "a key shows the same puzzle, with a rope from each tent to a tree of its o
 }
 
 test "both sheets show a count of two digits in full" {
-  (width, height) = each((3, 60), (60, 3))
+  (width, height) = each((3, 50), (50, 3))
   edition = made(width, height, :easy, 1)
   puzzle = edition.puzzle
   expect puzzle.site.lines().any(line => puzzle.count(line) is some(count) and count >= 10)
