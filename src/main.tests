@@ -192,6 +192,43 @@ test "--out saves the sheet and its key in a folder, which it makes" with scenar
   })
 }
 
+test "both saved sheets place their pictures in the way that SVG 1.1 has" with scenarios {
+  stdout = """
+    8 by 8, hard, no. 1
+
+    . . . . . . . T
+    . T . . T . . .  3
+    T . . T . . . .
+    . . . . . . . T
+    T . . T . . . .  1
+    T . . . . T T .  2
+    . . T . . . . T
+    . . . . . . . .
+    1       0
+
+    Answer
+
+    . A . . . . . T
+    . T . A T A . A  3
+    T A . T . . . .
+    . . . . . . A T
+    T A . T . . . .  1
+    T . . A . T T A  2
+    A . T . . A . T
+    . . A . . . . A
+    1       0
+
+    """
+  with_tool(() => {
+    result = run_command("--seed 1 --answer --out sheets")
+    expect result.exit_code == 0 and result.stdout == stdout
+    for (name, tents) in [("tents-8x8-hard-1", 0), ("tents-8x8-hard-1-key", 13)] {
+      svg = read_file("sheets/{name}.svg") else panic("no sheet")
+      expect svg.count(" xlink:href='#tree'") == 13 and svg.count(" xlink:href='#tent'") == tents
+    }
+  })
+}
+
 test "a recipe's printout and sheets are its own, and replace older files" with scenarios {
   (grade, seed) = (each(Grade.all), each(u64(0), u64.max_value()))
   recipe = Recipe { site: Site { width: 5, height: 7 }, grade, seed }
