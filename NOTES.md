@@ -14,6 +14,7 @@
 8. All that's on a sheet can be seen, and lies on its page.
 9. The rules on my sheet are all that I need. If my tents obey them, they stand where the key's do.
 10. A site with a side over 50 is refused at once, and leaves nothing behind.
+11. Every tree and tent is there in software that reads only SVG 1.1.
 
 ## Other rules
 - `--out` makes its folder, and saves `tents-8x8-hard-7-key.svg` and then `tents-8x8-hard-7.svg`, named

@@ -102,7 +102,7 @@ fn page(layout: Layout, caption: Str, notes: [Str], layers: [Html]) -> Text {
   }
 
   document: Html = """
-    <svg xmlns="http://www.w3.org/2000/svg" viewBox="0 0 {width} {height}" width="{width_mm}mm" height="{height_mm}mm" font-family="Georgia, 'Liberation Serif', serif" text-anchor="middle" fill="{ink}">
+    <svg xmlns="http://www.w3.org/2000/svg" xmlns:xlink="http://www.w3.org/1999/xlink" viewBox="0 0 {width} {height}" width="{width_mm}mm" height="{height_mm}mm" font-family="Georgia, 'Liberation Serif', serif" text-anchor="middle" fill="{ink}">
     {artwork}<rect width="{width}" height="{height}" fill="#fff"/>
     <text x="{middle}" y="68" font-size="38" font-weight="bold">A Tent for Every Tree</text>
     <text x="{middle}" y="100" font-size="18" font-style="italic">{caption}</text>
@@ -138,12 +138,13 @@ fn counts(layout: Layout, puzzle: Puzzle) -> Html {
   "<g font-family='Helvetica, Arial, sans-serif' font-size='28' font-weight='bold'>\n{labels}</g>\n"
 }
 
-// Puts the picture that has this id in artwork.svg in each cell.
+// Puts the picture that has this id in artwork.svg in each cell. A print shop's software may read
+// only SVG 1.1, which has no plain href.
 fn pictures(layout: Layout, id: Literal, cells: [Cell]) -> Html {
   var placed = List<Html>()
   for cell in cells {
     (x, y) = layout.center(cell)
-    placed.push("<use href='#{id}' x='{x}' y='{y}'/>\n")
+    placed.push("<use xlink:href='#{id}' x='{x}' y='{y}'/>\n")
   }
 
   "{placed}"

@@ -153,7 +153,7 @@ test "every picture and count has a whole cell's room on the page" {
 test "every picture that a sheet places is in its artwork" {
   for svg in both_sheets() {
     for element in elements(svg, "<use") {
-      id = attribute(element, "href").trim_prefix("#")
+      id = attribute(element, "xlink:href").trim_prefix("#")
       expect elements(svg, " id=\"{id}\"").size == 1
     }
   }

@@ -83,6 +83,8 @@ function cellOf(element) {
   return { left, top, right: left + cellSize, bottom: top + cellSize };
 }
 
+const isTree = use => use.getAttributeNS("http://www.w3.org/1999/xlink", "href") === "#tree";
+
 // Starts drawing a sheet, and returns a function that lists its faults once that's done.
 function inspect(source) {
   const svg = new DOMParser().parseFromString(source, "image/svg+xml").documentElement;
@@ -109,7 +111,7 @@ function inspect(source) {
 
       if (element.matches("use")) {
         const isGreen = pixels.filter(pixel => pixel.isGreen).length > pixels.length / 2;
-        if (isGreen !== (element.getAttribute("href") === "#tree")) fault("has the wrong picture");
+        if (isGreen !== isTree(element)) fault("has the wrong picture");
       }
 
       if (element.matches("text")) {
@@ -121,7 +123,7 @@ function inspect(source) {
 
     // On a puzzle, any mark in a cell that has no tree could give a tent away.
     if (!svg.querySelector(".rope")) {
-      const trees = [...svg.querySelectorAll("use[href='#tree']")].map(cellOf);
+      const trees = [...svg.querySelectorAll("use")].filter(isTree).map(cellOf);
       const isClearOfLines = offset => 4 <= offset % cellSize && offset % cellSize < cellSize - 4;
       const isStray = pixel => has(grid, pixel)
         && isClearOfLines(pixel.x - grid.left)
