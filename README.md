@@ -49,6 +49,9 @@ These are proved too, each as far as it says:
 - **The command** makes at most one puzzle in a run, and passes just that one to be drawn as text, as
   a sheet and as a key. It passes the tents to be drawn as text only with `--answer`. What's drawn
   from them, and which file it goes in, is only tested.
+- **The limit.** The command never starts making a puzzle with a side over 50, and touches no file or
+  folder until it has made a puzzle. That it takes sides of 2 to 50, and how it refuses others, is
+  only tested.
 - **The layout** has room on the page for the whole grid and its counts, and its size in millimeters
   makes a cell 12 mm square. That the SVG follows the layout is only tested.
 
@@ -60,10 +63,13 @@ These are proved too, each as far as it says:
 - That each kind of reasoning deduces what the table says and no more, that medium hides as near to
   half as it can, and that a hard or expert puzzle needs each count that it shows. The judge is a
   second solver, src/camper.tests, which shares no code with the first.
-- That a sheet's number still makes its key. src/reprints.tests pins some 170 recipes, in all grades.
+- That a sheet's number still makes its key. src/reprints.tests pins some 230 recipes, in all grades.
+  slow/largest.sh, which is run by hand, pins one of 50 by 50 in each grade.
 - That the text and the SVG sheets draw the puzzle, its tents and its ropes in the right places, and
   that both sheets carry their size, grade and number.
 - That the pictures, counts, ropes, grid lines and words can be seen, even in gray, that nothing runs
   off the page, and that a puzzle's empty cells are blank. test/visible.sh draws two puzzles and
   their keys in Chromium, and is skipped if that isn't installed. No test uses a printer.
+- That both sheets use only elements and attributes of SVG 1.1, and place every tree and tent with
+  them. src/print_shop.tests reads their markup. No test draws them in software that reads only 1.1.
 - The options, the files and the exit codes.
