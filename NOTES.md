@@ -1,6 +1,11 @@
 # Notes
 
+## Open questions
+- Is a name's "character" a Unicode code point? It's taken to be, so an accent that's typed apart from
+  its letter counts as one more, and a flag as two.
+
 ## Rules that must always hold
+A page and its key are sheets too.
 1. Every tree has its own tent directly beside it, and every tent has its own tree.
 2. No two tents touch, even at a corner.
 3. Every printed count is exact.
@@ -15,6 +20,10 @@
 9. The rules on my sheet are all that I need. If my tents obey them, they stand where the key's do.
 10. A site with a side over 50 is refused at once, and leaves nothing behind.
 11. Every tree and tent is there in software that reads only SVG 1.1.
+12. On a page and its key, no puzzle, heading or rule overlaps another or comes within 10 mm of an
+    edge, and no cell is under 6 mm.
+13. I'm told that puzzles won't fit only if no cell size fits, and else I get the largest.
+14. The caption of any puzzle on a page makes that same puzzle and answer in a run of its own.
 
 ## Other rules
 - `--out` makes its folder, and saves `tents-8x8-hard-7-key.svg` and then `tents-8x8-hard-7.svg`, named
@@ -36,5 +45,30 @@
 - A rare seed plants few tents for its site, and isn't passed over for that.
 - A hard or expert puzzle may show no counts at all, if its trees alone decide it.
 - The key shows the same counts as its puzzle. Where tents can be paired in two ways, it shows one.
-- A sheet doesn't shrink by itself. A cell prints 12 mm wide, so from 16 columns a sheet is wider than
-  A4 or Letter.
+- Without `--paper`, a sheet doesn't shrink. A cell prints 12 mm wide, so from 16 columns a sheet is
+  wider than A4 or Letter.
+
+### A page
+- A page is exactly the paper's size. Inside its 10 mm margin, the top 20 mm hold the title and any
+  name, and the bottom 20 mm the rules, or on a key its notes. No type is under 2.5 mm.
+- A page's rules also say that a line with no number may hold any number of tents.
+- A puzzle's block is one cell wider than its grid, but at least 60 mm, and one cell and 8 mm higher.
+  Its caption is centered in it, and so is its grid with the counts.
+- Blocks are set in order, like words, in bands that are as high as their tallest block. Blocks are
+  8 mm apart, and so are bands. Each band is centered across, with its blocks level at the top, and
+  the bands together are centered between the heading and the rules.
+- A cell size may fit where a smaller one doesn't, since the bands break in other places.
+- With `--paper`, `--out` saves only `tents-page-210x297-8x8-hard-7+6x5-easy-42-key.svg` and then the
+  same without `-key`, named for the paper and every puzzle.
+- Each puzzle is printed as in a run of its own, with one blank line after it. The last line is like
+  `Page: 210 by 297 mm, cells 9 mm`.
+- If no cell size fits, the command exits with 2 before it makes any puzzle. If a puzzle isn't found,
+  it exits with 1, and names the first such one's size and grade. Either way, nothing goes to standard
+  output, and no folder or file is made.
+- `--also` or `--name` without `--paper` is a bad option, and so is a sixth `--also`.
+- A name is refused if it's all spaces of any kind, or has a control character, U+FFFE, U+FFFF or bytes
+  that aren't UTF-8. One that looks like an option has to be joined on, as in `--name=-Pines-`.
+- A name is shown as typed, with all its spaces. A long name or caption is set in smaller type.
+- A name with more than the common Latin, Greek and Cyrillic characters could be any size in the
+  printer's fonts. So it's stretched or squeezed to a set width, and accents that are piled too high
+  for its line are cut off.
