@@ -1,25 +1,29 @@
 // A print shop's software may read only SVG 1.1. Chromium reads more, so test/visible.sh can't tell
 // whether a sheet keeps to that.
 import ./maker { Grade, Recipe }
+import ./page
+import ./page_layout
+import ./paper { Paper }
 import ./puzzle { Site }
 import ./sheet
 
 // The part of SVG 1.1 that a sheet may use. Look a name up in that standard before you add it.
 table own_attributes(element: Str) -> Str? {
-  "svg"         => "xmlns xmlns:xlink viewBox width height"
-  "defs" or "g" => ""
-  "use"         => "xlink:href x y"
-  "rect"        => "x y width height rx"
-  "circle"      => "cx cy r"
-  "path"        => "d"
-  "text"        => "x y dy"
-  else          => none
+  "svg"    => "xmlns xmlns:xlink viewBox width height"
+  "defs"   => ""
+  "g"      => "transform"
+  "use"    => "xlink:href x y"
+  "rect"   => "x y width height rx"
+  "circle" => "cx cy r"
+  "path"   => "d"
+  "text"   => "x y dy"
+  else     => none
 }
 
 // SVG 1.1 allows these on each of those elements.
 const common_attributes = """
   id class fill stroke stroke-width stroke-linecap stroke-linejoin stroke-dasharray
-  font-family font-size font-style font-weight text-anchor
+  font-family font-size font-style font-weight text-anchor text-rendering
   """
 
 type Element { name: Text, attributes: Map<Text, Text> }
@@ -77,5 +81,20 @@ test "both sheets keep to SVG 1.1, and place every tree and tent in it" (
     expect_svg_1_1(elements)
     expect times_placed(elements, "tree") == edition.puzzle.trees.size
     expect times_placed(elements, "tent") == tents
+  }
+}
+
+test "a page and its key keep to SVG 1.1 too" {
+  recipe = Recipe { site: Site { width: 8, height: 8 }, grade: :hard, seed: 1 }
+  edition = maker.make(recipe) else panic("no puzzle was made")
+  layout = page_layout.arrange(Paper { width: 210, height: 297 }, [recipe.site, recipe.site])
+    else panic("they don't fit")
+  for (svg, tents) in [
+    (page.draw_puzzles(layout, List.filled(2, (recipe, edition.puzzle))), 0),
+    (page.draw_key(layout, [edition, edition]), 26),
+  ] {
+    elements = read_elements(svg)
+    expect_svg_1_1(elements)
+    expect times_placed(elements, "tree") == 26 and times_placed(elements, "tent") == tents
   }
 }

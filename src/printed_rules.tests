@@ -1,6 +1,9 @@
 // What's proved goes by rules.stet, but a camper has only the words on the sheet. So this solves a
 // puzzle by just the rules that its sheet states.
 import ./maker { Grade, Recipe }
+import ./page
+import ./page_layout
+import ./paper { Paper }
 import ./puzzle { Cell, Puzzle, Site }
 import ./sheet
 
@@ -10,6 +13,7 @@ table Rule  | sentence: Str {
   no_spares | "Pitch no other tents"
   apart     | "Tents never touch each other, even at a corner"
   counts    | "Each number in the margin counts the tents in its row or column"
+  no_count  | "A line with no number may hold any number of tents"
 }
 
 // All the words after the title and the caption are rules.
@@ -70,4 +74,13 @@ test "the rules on a sheet allow its key, and nothing else" (
   rules = stated_rules(sheet.draw_puzzle(recipe, puzzle))
   free = puzzle.site.cells().filter(cell => not puzzle.trees.has(cell))
   expect allowed(rules, puzzle, free, []) == [Set.of(edition.answer.tents())]
+}
+
+test "a page states a sheet's rules once, and what a line with no number may hold" {
+  recipe = Recipe { site: Site { width: 5, height: 5 }, grade: :hard, seed: 1 }
+  puzzle = maker.make(recipe)?.puzzle else panic("no puzzle was made")
+  layout = page_layout.arrange(Paper { width: 210, height: 297 }, [recipe.site])
+    else panic("it doesn't fit")
+  expect stated_rules(page.draw_puzzles(layout, [(recipe, puzzle)]))
+    == stated_rules(sheet.draw_puzzle(recipe, puzzle)) + [Rule.no_count]
 }

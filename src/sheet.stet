@@ -20,6 +20,23 @@ const min_page_width = 600
 
 const ink = "#22382a"
 
+// Half of this lies outside the grid.
+pub const frame_thickness = 3
+
+pub const title = "A Tent for Every Tree"
+
+pub const rules: List<Text> = [
+  "Give each tree its own tent, directly beside it, above it or below it.",
+  "Pitch no other tents. Tents never touch each other, even at a corner.",
+  "Each number in the margin counts the tents in its row or column.",
+]
+
+pub const key_notes: List<Text> = [
+  "A rope ties each tent to its tree.",
+  "If your tents stand where these do, you're right,",
+  "however you paired them with the trees.",
+]
+
 // Where the grid lies on the page.
 type Layout { site: Site, page_width: Int, page_height: Int, left: Int, top: Int }
   claim @page_width % units_per_mm == 0 and @page_height % units_per_mm == 0
@@ -59,41 +76,33 @@ fn Layout.millimeters(self) -> (Int, Int) {
 // This isn't given the answer, so the sheet can't give it away.
 pub fn draw_puzzle(recipe: Recipe, puzzle: Puzzle) -> Text {
   layout = Layout(puzzle.site)
-  rules = [
-    "Give each tree its own tent, directly beside it, above it or below it.",
-    "Pitch no other tents. Tents never touch each other, even at a corner.",
-    "Each number in the margin counts the tents in its row or column.",
-  ]
-
-  page(layout, recipe.caption(), rules, [
-    grid(layout),
-    counts(layout, puzzle),
-    pictures(layout, "tree", puzzle.trees),
-  ])
+  page(layout, recipe.caption(), rules, figure(layout, puzzle, []))
 }
 
 pub fn draw_key(edition: Edition) -> Text {
-  (puzzle, answer) = (edition.puzzle, edition.answer)
-  layout = Layout(puzzle.site)
-  notes = [
-    "A rope ties each tent to its tree.",
-    "If your tents stand where these do, you're right,",
-    "however you paired them with the trees.",
-  ]
-
-  ropes = answer.pitches.map(pitch => rope(layout, pitch))
-  page(layout, "Key to {edition.recipe.caption()}", notes, [
-    grid(layout),
-    counts(layout, puzzle),
-    pictures(layout, "tree", puzzle.trees),
-    pictures(layout, "tent", answer.tents()),
-    "{ropes}",
-  ])
+  layout = Layout(edition.puzzle.site)
+  solved = figure(layout, edition.puzzle, edition.answer.pitches)
+  page(layout, "Key to {edition.recipe.caption()}", key_notes, solved)
 }
 
-fn page(layout: Layout, caption: Str, notes: [Str], layers: [Html]) -> Text {
+// A puzzle as it's drawn on its sheet, but scaled, and with its grid's corner at this point.
+pub fn placed_figure(puzzle: Puzzle, pitches: [Pitch], left: Int, top: Int, scale: Int) -> Html {
+  layout = Layout(puzzle.site)
+  (across, down) = (left - layout.left * scale, top - layout.top * scale)
+  drawing = figure(layout, puzzle, pitches)
+  "<g transform='translate({across} {down}) scale({scale})'>\n{drawing}</g>\n"
+}
+
+// Pass no pitches to draw the unsolved puzzle.
+fn figure(layout: Layout, puzzle: Puzzle, pitches: [Pitch]) -> Html {
+  trees = pictures(layout, "tree", puzzle.trees)
+  tents = pictures(layout, "tent", pitches.map(pitch => pitch.tent))
+  ropes = pitches.map(pitch => rope(layout, pitch))
+  "{grid(layout)}{counts(layout, puzzle)}{trees}{tents}{ropes}"
+}
+
+fn page(layout: Layout, caption: Str, notes: [Text], drawing: Html) -> Text {
   (width, height) = (layout.page_width, layout.page_height)
-  (width_mm, height_mm) = layout.millimeters()
   middle = width / 2
   var footer = List<Html>()
   for at, note in notes {
@@ -101,15 +110,25 @@ fn page(layout: Layout, caption: Str, notes: [Str], layers: [Html]) -> Text {
     footer.push("<text x='{middle}' y='{y}' font-size='16'>{note}</text>\n")
   }
 
-  document: Html = """
+  body: Html = """
+    <text x="{middle}" y="68" font-size="38" font-weight="bold">{title}</text>
+    <text x="{middle}" y="100" font-size="18" font-style="italic">{caption}</text>
+    {drawing}{footer}
+    """
+  document(layout.millimeters(), (width, height), body)
+}
+
+// An SVG file, with its size on paper and in the units that its body is placed by.
+pub fn document(millimeters: (Int, Int), units: (Int, Int), body: Html) -> Text {
+  (width_mm, height_mm) = millimeters
+  (width, height) = units
+  svg: Html = """
     <svg xmlns="http://www.w3.org/2000/svg" xmlns:xlink="http://www.w3.org/1999/xlink" viewBox="0 0 {width} {height}" width="{width_mm}mm" height="{height_mm}mm" font-family="Georgia, 'Liberation Serif', serif" text-anchor="middle" fill="{ink}">
     {artwork}<rect width="{width}" height="{height}" fill="#fff"/>
-    <text x="{middle}" y="68" font-size="38" font-weight="bold">A Tent for Every Tree</text>
-    <text x="{middle}" y="100" font-size="18" font-style="italic">{caption}</text>
-    {layers}{footer}</svg>
+    {body}</svg>
 
     """
-  document.xml()
+  svg.xml()
 }
 
 fn grid(layout: Layout) -> Html {
@@ -121,7 +140,7 @@ fn grid(layout: Layout) -> Html {
   """
     <rect x="{left}" y="{top}" width="{width}" height="{height}" rx="6" fill="#f5f9ea"/>
     <path d="{path}" stroke="#9db48e" stroke-width="1.2"/>
-    <rect x="{left}" y="{top}" width="{width}" height="{height}" rx="6" fill="none" stroke="{ink}" stroke-width="3"/>
+    <rect x="{left}" y="{top}" width="{width}" height="{height}" rx="6" fill="none" stroke="{ink}" stroke-width="{frame_thickness}"/>
 
     """
 }

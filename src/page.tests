@@ -1,0 +1,116 @@
+import ./maker { Grade }
+import ./paper { Paper }
+import ./puzzle { Site }
+import ./reading {
+  attribute, elements, grid_frame, number, page_size, pictured, read_puzzle, read_rope,
+}
+
+fn made(width: Int, height: Int, grade: Grade, seed: u64) -> Edition {
+  maker.make(Recipe { site: Site { width, height }, grade, seed }) else panic("no puzzle was made")
+}
+
+fn arranged(paper: Paper, editions: [Edition]) -> PageLayout {
+  page_layout.arrange(paper, editions.map(edition => edition.puzzle.site)) else panic("no fit")
+}
+
+fn both_pages(paper: Paper, editions: [Edition]) -> [Text; 2] {
+  layout = arranged(paper, editions)
+  puzzles = editions.map(edition => (edition.recipe, edition.puzzle))
+  [draw_puzzles(layout, puzzles), draw_key(layout, editions)]
+}
+
+fn words_of(svg: Str, class: Str) -> List<Text> {
+  lines = svg.lines().filter(line => line.contains("class='{class}'"))
+  lines.map(line => "{(line.cut('>').1 else "").cut('<').0}")
+}
+
+// Each begins with its transform.
+fn figures_of(svg: Str) -> List<Text> {
+  svg.split_text("<g transform='").list()[1..].map(figure => "{figure}")
+}
+
+// How far a figure is moved across and down, and its scale.
+fn transform_of(figure: Str) -> (Int, Int, Int) {
+  ["translate", across, down, "", "scale", scale, ""] =
+    figure.cut('\'').0.split_in(ascii_set("( )")).list() else panic("an unknown transform")
+  (number(across), number(down), number(scale))
+}
+
+fn family_mix(seed: u64) -> List<Edition> {
+  [made(8, 4, :easy, seed), made(7, 9, :medium, seed), made(5, 11, :hard, seed)]
+}
+
+fn some_paper() -> Paper {
+  (width, height) = each((148, 210), (210, 297), (297, 210), (1000, 140), (1000, 1000))
+  Paper { width, height }
+}
+
+test "a page shows each puzzle and no tent, and its key adds the tents and ropes" (seed: u64) {
+  editions = family_mix(seed)
+  [svg, key] = both_pages(Paper { width: 210, height: 297 }, editions)
+  for drawn in [svg, key] {
+    expect figures_of(drawn).map(figure => read_puzzle(figure))
+      == editions.map(edition => edition.puzzle)
+    expect words_of(drawn, "caption")
+      == ["8 by 4, easy, no. {seed}", "7 by 9, medium, no. {seed}", "5 by 11, hard, no. {seed}"]
+  }
+
+  expect not svg.contains("#tent") and not svg.contains("rope")
+  for at, figure in figures_of(key) {
+    answer = editions[at].answer
+    expect pictured(figure, "tent") == answer.tents()
+    expect elements(figure, "class=\"rope\"").map(rope => read_rope(figure, rope)) == answer.pitches
+  }
+}
+
+test "a page is exactly its paper's size" {
+  paper = some_paper()
+  for svg in both_pages(paper, family_mix(1)) {
+    root = elements(svg, "<svg")[0]
+    expect attribute(root, "width") == "{paper.width}mm"
+    expect attribute(root, "height") == "{paper.height}mm"
+    expect page_size(svg) == (paper.width * mm, paper.height * mm)
+  }
+}
+
+test "each grid has the page's size of cell, and is centered in its block below its caption" {
+  (paper, editions) = (some_paper(), family_mix(1))
+  layout = arranged(paper, editions)
+  cell = layout.cell_mm * mm
+  for svg in both_pages(paper, editions) {
+    for at, figure in figures_of(svg) {
+      (block, frame) = (layout.blocks[at], grid_frame(figure))
+      (across, down, scale) = transform_of(figure)
+      left = across + scale * number(attribute(frame, "x"))
+      width = scale * number(attribute(frame, "width"))
+      expect width == editions[at].puzzle.site.width * cell
+      expect down + scale * number(attribute(frame, "y")) == block.top + 8 * mm
+      expect 2 * (left - block.left) >= scale * sheet.frame_thickness
+      expect 0 <= left + (width + cell) / 2 - block.middle() <= mm / 2
+
+      words = elements(svg, "class='caption'")[at]
+      expect number(attribute(words, "x")) == block.middle()
+      expect block.top < number(attribute(words, "y")) < block.top + 8 * mm
+    }
+  }
+}
+
+test "a key is headed as one, and has its notes in place of the rules" {
+  [svg, key] = both_pages(Paper { width: 210, height: 297 }, family_mix(1))
+  expect words_of(svg, "title") == ["A Tent for Every Tree"]
+  expect words_of(svg, "note") == rules
+  expect words_of(key, "title") == ["Key to A Tent for Every Tree"]
+  expect words_of(key, "note").join(" ").replace("&#39;", "'") == sheet.key_notes.join(" ")
+}
+
+test "no type is under 2.5 mm, even with the smallest cells and the longest caption for a block" {
+  (paper, editions) = (Paper { width: 140, height: 140 }, [made(9, 11, :medium, u64.max_value())])
+  expect arranged(paper, editions).cell_mm == 6
+  for svg in both_pages(paper, editions) {
+    for element in elements(svg, "font-size") {
+      // The counts take their size from a group, which is scaled with the figure.
+      scale = if element.starts_with("<g") { transform_of(figures_of(svg)[0]).2 } else { 1 }
+      expect 2 * scale * number(attribute(element, "font-size")) >= 5 * mm
+    }
+  }
+}
