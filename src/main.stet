@@ -1,6 +1,9 @@
 import cli
 import io
 import ./maker { Edition, Grade, Recipe }
+import ./page
+import ./page_layout { PageLayout, min_cell_mm }
+import ./paper { Paper }
 import ./plain_text
 import ./puzzle { Side, Site, max_side, min_side }
 import ./sheet
@@ -25,15 +28,27 @@ claim before plain_text.draw(puzzle, tents) {
   }
 }
 
-// A run makes one puzzle, so its sheet, its key and its printout all belong together.
-claim before maker.make(_) { not maker.make called }
+// Without --paper, a run makes one puzzle, so its sheet, its key and its printout all belong
+// together. With it, no work starts until the puzzles are known to fit.
+claim before maker.make(_) {
+  any cli.read<Options>(_, _, _, _, _) returned options {
+    if options.paper is none { not maker.make called } else { page_layout.arrange returned some(_) }
+  }
+}
 
 // No work starts on a site that's too large to finish. The limit is written out, to check Side's.
 claim before maker.make(recipe) { recipe.site.width <= 50 and recipe.site.height <= 50 }
 
 // A run that makes no puzzle leaves no folder or file behind.
 claim before save_sheets(_, edition) { maker.make returned some(edition) }
-claim never uses files except [save_sheets]
+claim never uses files except [save_sheets, save_pages]
+
+// Nor does a page that lacks one of its puzzles.
+claim before save_pages {
+  maker.make returned some(_) and maker.make never returned none
+}
+
+claim before maker.make(_) { save_pages never called }
 
 // Tents are drawn in the printout only on request.
 claim before plain_text.draw(_, tents) {
@@ -48,9 +63,13 @@ data Options {
   seed: u64?,            // make the puzzle with this number again, in place of a random one
   answer: Bool,          // print the answer below the puzzle
   out: cli.File?,        // save the puzzle and its key as SVG in this folder
+  // lay out a whole page: a4, a5, letter, or millimeters as in 297x210 (140 to 1000)
+  paper: Paper?,
 }
 
-Options is cli.Cli { grade as "--grade", out as "-o --out FOLDER" }
+Options is cli.Cli {
+  grade as "--grade", out as "-o --out FOLDER", paper as "--paper SIZE"
+}
 
 fn main() -> u8 {
   options = cli.read<Options>("tents") catch e { return cli.report(with_side_range(e)) }
@@ -60,6 +79,14 @@ fn main() -> u8 {
     seed: options.seed else u64(Random.below(fresh_seed_count)),
   }
 
+  if options.paper is some(paper) {
+    run_page(options, paper, [recipe])
+  } else {
+    run_sheet(options, recipe)
+  }
+}
+
+fn run_sheet(options: Options, recipe: Recipe) -> u8 {
   edition = maker.make(recipe) else return io.report(
     1,
     "tents: found no {recipe.grade.name} puzzle on so small a site. Try a larger one, or an easier grade.",
@@ -69,7 +96,32 @@ fn main() -> u8 {
     save_sheets(folder.path(), edition) catch e { return io.report(3, "tents: {e}") }
   }
 
-  Console.print(printout(edition, options.answer).trim_end())
+  Console.print(printout(edition, options.answer))
+  0
+}
+
+fn run_page(options: Options, paper: Paper, recipes: [Recipe]) -> u8 {
+  layout = page_layout.arrange(paper, recipes.map(recipe => recipe.site)) else return io.report(
+    2,
+    "tents: the puzzles won't fit the paper, even with cells of {min_cell_mm} mm. Try larger paper, or fewer or smaller puzzles.",
+  )
+
+  var editions = List<Edition>()
+  for recipe in recipes {
+    edition = maker.make(recipe) else return io.report(
+      1,
+      "tents: found no {recipe.grade.name} puzzle on a site of {recipe.site.width} by {recipe.site.height}. Try a larger one, or an easier grade.",
+    )
+
+    editions.push(edition)
+  }
+
+  if options.out is some(folder) {
+    save_pages(folder.path(), layout, editions) catch e { return io.report(3, "tents: {e}") }
+  }
+
+  for edition in editions { Console.print("{printout(edition, options.answer)}\n") }
+  Console.print("Page: {paper.width} by {paper.height} mm, cells {layout.cell_mm} mm")
   0
 }
 
@@ -90,18 +142,27 @@ fn printout(edition: Edition, shows_answer: Bool) -> Text {
     text.add("\nAnswer\n\n{plain_text.draw(edition.puzzle, edition.answer.tents())}")
   }
 
-  text
+  text.trim_end()
 }
 
 // The files are named for their recipe, so they never replace another puzzle's.
 fn save_sheets(folder: Path, edition: Edition) {
   recipe = edition.recipe
-  name = "tents-{recipe.site.width}x{recipe.site.height}-{recipe.grade.name}-{recipe.seed}"
+  name = "tents-{recipe.label()}"
   io.make_folders(folder)
 
   // The key goes first, so that a failure can't leave a puzzle without one.
   save_sheet("{folder}/{name}-key.svg", sheet.draw_key(edition))
   save_sheet("{folder}/{name}.svg", sheet.draw_puzzle(recipe, edition.puzzle))
+}
+
+fn save_pages(folder: Path, layout: PageLayout, editions: [Edition]) {
+  labels = editions.map(edition => edition.recipe.label())
+  file = "tents-page-{layout.paper}-{labels.join("+")}"
+  puzzles = editions.map(edition => (edition.recipe, edition.puzzle))
+  io.make_folders(folder)
+  save_sheet("{folder}/{file}-key.svg", page.draw_key(layout, editions))
+  save_sheet("{folder}/{file}.svg", page.draw_puzzles(layout, puzzles))
 }
 
 fn save_sheet(file: Path, svg: Str) {

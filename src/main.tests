@@ -282,3 +282,84 @@ test "a sheet that can't be saved exits with 3" with scenarios {
     expect read_file("maps") == "not a folder"
   })
 }
+
+test "--paper shrinks the cells of a wide puzzle to fit" with scenarios {
+  stdout = """
+    16 by 16, hard, no. 1
+
+    . . . . . . . . . . . . . . . .
+    T . . . T . T . . T . . T . T .  2
+    . T . T . . . . . T . . . . T .
+    . . . . . . T . . . . . . . . .
+    T . . . . . . . . . . T T . . .
+    . . . T . T . T . . . T . . . .
+    . . . . . . T T . . . . . . . .
+    . T . . . . . . T . . . . . T .
+    T T . . . . T . . . . T . . T .  3
+    . . T . . T . T . . . T . . . .
+    . . . . . . . . . . . . . T . .
+    . . . . . . . . . . . T . T . .  4
+    T . T . . . . . . . . . T . . .  2
+    . T T . T . . . T . . . . . T .
+    T . . . . . . . . . . . T . . T
+    . T . . T . . . T . T . . . . .  4
+      2     0       2     2   0   1
+
+    Page: 216 by 279 mm, cells 11 mm
+
+    """
+  with_tool(() => {
+    expect run_command("--paper letter --width 16 --height 16 --grade hard --seed 1")
+      == CommandResult { stdout }
+  })
+}
+
+fn expect_no_page(arguments: Str, exit_code: u8, message: Str) {
+  count_before = file_and_folder_count()
+  expect run_command("{arguments} --out sheets")
+    == CommandResult { exit_code, stderr: "tents: {message}\n" }
+  expect file_and_folder_count() == count_before
+}
+
+const no_fit = "the puzzles won't fit the paper, even with cells of 6 mm. Try larger paper, or fewer or smaller puzzles."
+
+test "a puzzle that won't fit is refused at once, and leaves nothing behind" with scenarios {
+  with_tool(() => {
+    expect_no_page("--paper a4 --width 50 --height 50 --grade expert --seed 1", 2, no_fit)
+  })
+}
+
+test "a bad paper is refused, with the ones that would do" with scenarios {
+  with_tool(
+    () => expect_refused(
+      "--paper {each("a3", "139x200", "200x1001", "210", "''")} --out sheets",
+      "--paper must be a4, a5, letter, or a size such as 297x210, in whole millimeters from 140 to 1000",
+    )
+  )
+}
+
+test "with --paper, --out saves just the key and then the page" with scenarios {
+  file = "maps/tents-page-210x297-6x5-hard-7"
+  with_tool(() => {
+    count_before = file_and_folder_count()
+    expect run_command("--paper a4 --width 6 --height 5 --seed 7 --out maps") == CommandResult {
+      stdout: "{sample_puzzle}\nPage: 210 by 297 mm, cells 20 mm\n",
+      stderr: "saved {file}-key.svg\nsaved {file}.svg\n",
+    }
+
+    expect file_and_folder_count() == count_before + 3
+    expect read_file("{file}.svg") is some(svg)
+      and svg.count("#tree") == 6
+      and svg.count("#tent") == 0
+    expect read_file("{file}-key.svg") is some(key) and key.count("#tent") == 6
+  })
+}
+
+test "a page isn't saved or printed if its key can't be saved" with scenarios {
+  with_tool(() => {
+    write_file("maps/tents-page-210x297-8x8-hard-7-key.svg/in-the-way", "")
+    result = run_command("--paper a4 --seed 7 --out maps")
+    expect result.exit_code == 3 and result.stdout == ""
+    expect read_file("maps/tents-page-210x297-8x8-hard-7.svg") is none
+  })
+}
