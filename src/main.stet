@@ -6,10 +6,8 @@ import ./page_layout { PageLayout, min_cell_mm }
 import ./paper { Paper }
 import ./plain_text
 import ./puzzle { Side, Site, max_side, min_side }
+import ./request { Request }
 import ./sheet
-
-// A seed that the program picks is short enough to copy from a printed sheet.
-const fresh_seed_count = 1_000_000
 
 // Only what `make` returned is passed on to be drawn. Where each drawing goes is only tested.
 claim before sheet.draw_puzzle(recipe, puzzle) {
@@ -63,27 +61,26 @@ data Options {
   seed: u64?,            // make the puzzle with this number again, in place of a random one
   answer: Bool,          // print the answer below the puzzle
   out: cli.File?,        // save the puzzle and its key as SVG in this folder
-  // lay out a whole page: a4, a5, letter, or millimeters as in 297x210 (140 to 1000)
-  paper: Paper?,
+  paper: Paper?,         // lay out a page: a4, a5, letter, or a size in mm such as 297x210
+  also: List<Request>,   // add a puzzle to the page, such as 6x5-easy or 6x5-easy-42 (up to 5)
 }
+  where also.size <= 5, "--also can be given up to five times",
+    paper is not none or also.is_empty(), "--also needs --paper"
 
 Options is cli.Cli {
-  grade as "--grade", out as "-o --out FOLDER", paper as "--paper SIZE"
+  grade as "--grade", out as "-o --out FOLDER", paper as "--paper SIZE", also as "--also PUZZLE"
 }
 
 fn main() -> u8 {
   options = cli.read<Options>("tents") catch e { return cli.report(with_side_range(e)) }
-  recipe = Recipe {
+  first = Request {
     site: Site { width: options.width, height: options.height else options.width },
     grade: options.grade,
-    seed: options.seed else u64(Random.below(fresh_seed_count)),
+    seed: options.seed,
   }
 
-  if options.paper is some(paper) {
-    run_page(options, paper, [recipe])
-  } else {
-    run_sheet(options, recipe)
-  }
+  paper = options.paper else return run_sheet(options, first.pick_recipe())
+  run_page(options, paper, ([first] + options.also).map(request => request.pick_recipe()))
 }
 
 fn run_sheet(options: Options, recipe: Recipe) -> u8 {

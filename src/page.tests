@@ -2,7 +2,8 @@ import ./maker { Grade }
 import ./paper { Paper }
 import ./puzzle { Site }
 import ./reading {
-  attribute, elements, grid_frame, number, page_size, pictured, read_puzzle, read_rope,
+  attribute, elements, figures_of, grid_frame, number, page_size, pictured, read_puzzle, read_rope,
+  words_of,
 }
 
 fn made(width: Int, height: Int, grade: Grade, seed: u64) -> Edition {
@@ -17,16 +18,6 @@ fn both_pages(paper: Paper, editions: [Edition]) -> [Text; 2] {
   layout = arranged(paper, editions)
   puzzles = editions.map(edition => (edition.recipe, edition.puzzle))
   [draw_puzzles(layout, puzzles), draw_key(layout, editions)]
-}
-
-fn words_of(svg: Str, class: Str) -> List<Text> {
-  lines = svg.lines().filter(line => line.contains("class='{class}'"))
-  lines.map(line => "{(line.cut('>').1 else "").cut('<').0}")
-}
-
-// Each begins with its transform.
-fn figures_of(svg: Str) -> List<Text> {
-  svg.split_text("<g transform='").list()[1..].map(figure => "{figure}")
 }
 
 // How far a figure is moved across and down, and its scale.

@@ -67,3 +67,13 @@ pub fn page_size(svg: Str) -> (Int, Int) {
   ["0", "0", width, height] = view_box.words().list() else panic("the page is at {view_box}")
   (number(width), number(height))
 }
+
+pub fn words_of(svg: Str, class: Str) -> List<Text> {
+  lines = svg.lines().filter(line => line.contains("class='{class}'"))
+  lines.map(line => "{(line.cut('>').1 else "").cut('<').0}")
+}
+
+// Cuts a page into its puzzles. Each begins with its transform.
+pub fn figures_of(svg: Str) -> List<Text> {
+  svg.split_text("<g transform='").list()[1..].map(figure => "{figure}")
+}
