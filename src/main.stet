@@ -1,5 +1,6 @@
 import cli
 import io
+import ./campground { Name }
 import ./maker { Edition, Grade, Recipe }
 import ./page
 import ./page_layout { PageLayout, min_cell_mm }
@@ -63,9 +64,11 @@ data Options {
   out: cli.File?,        // save the puzzle and its key as SVG in this folder
   paper: Paper?,         // lay out a page: a4, a5, letter, or a size in mm such as 297x210
   also: List<Request>,   // add a puzzle to the page, such as 6x5-easy or 6x5-easy-42 (up to 5)
+  name: Name?,           // head the page with the campground's name (1 to 40 characters)
 }
   where also.size <= 5, "--also can be given up to five times",
-    paper is not none or also.is_empty(), "--also needs --paper"
+    paper is not none or also.is_empty(), "--also needs --paper",
+    paper is not none or name is none, "--name needs --paper"
 
 Options is cli.Cli {
   grade as "--grade", out as "-o --out FOLDER", paper as "--paper SIZE", also as "--also PUZZLE"
@@ -114,7 +117,9 @@ fn run_page(options: Options, paper: Paper, recipes: [Recipe]) -> u8 {
   }
 
   if options.out is some(folder) {
-    save_pages(folder.path(), layout, editions) catch e { return io.report(3, "tents: {e}") }
+    save_pages(folder.path(), layout, options.name, editions) catch e {
+      return io.report(3, "tents: {e}")
+    }
   }
 
   for edition in editions { Console.print("{printout(edition, options.answer)}\n") }
@@ -153,13 +158,13 @@ fn save_sheets(folder: Path, edition: Edition) {
   save_sheet("{folder}/{name}.svg", sheet.draw_puzzle(recipe, edition.puzzle))
 }
 
-fn save_pages(folder: Path, layout: PageLayout, editions: [Edition]) {
+fn save_pages(folder: Path, layout: PageLayout, name: Name?, editions: [Edition]) {
   labels = editions.map(edition => edition.recipe.label())
   file = "tents-page-{layout.paper}-{labels.join("+")}"
   puzzles = editions.map(edition => (edition.recipe, edition.puzzle))
   io.make_folders(folder)
-  save_sheet("{folder}/{file}-key.svg", page.draw_key(layout, editions))
-  save_sheet("{folder}/{file}.svg", page.draw_puzzles(layout, puzzles))
+  save_sheet("{folder}/{file}-key.svg", page.draw_key(layout, name, editions))
+  save_sheet("{folder}/{file}.svg", page.draw_puzzles(layout, name, puzzles))
 }
 
 fn save_sheet(file: Path, svg: Str) {

@@ -410,8 +410,12 @@ test "a page holds puzzles for children and adults together" with scenarios {
   puzzles = "--width 6 --height 6 --grade easy --seed 42 --also 8x8-hard-7 --also 12x12-expert-3"
   file = "sheets/tents-page-210x297-6x6-easy-42+8x8-hard-7+12x12-expert-3"
   with_tool(() => {
-    expect run_command("--paper a4 {puzzles} --out sheets")
+    expect run_command("--paper a4 {puzzles} --name \"Tom & Zoë's <Pine> Hollow\" --out sheets")
       == CommandResult { stdout, stderr: "saved \"{file}-key.svg\"\nsaved \"{file}.svg\"\n" }
+    for ending in [".svg", "-key.svg"] {
+      svg = read_file("{file}{ending}") else panic("no page")
+      expect words_of(svg, "name") == ["Tom &amp; Zoë&#39;s &lt;Pine&gt; Hollow"]
+    }
   })
 }
 
@@ -494,7 +498,7 @@ test "--answer follows each puzzle of a page with its answer" with scenarios {
   extras = "--also 5x5-hard-3 --also 5x5-medium-1 --also 5x5-expert-1"
   arguments = "--paper a5 --width 5 --height 5 --grade easy --seed 1 {extras} --answer"
   with_tool(() => {
-    result = run_command("{arguments} --out sheets")
+    result = run_command("{arguments} --name {"W".repeat(40)} --out sheets")
     expect result.exit_code == 0 and result.stdout == stdout
   })
 }
@@ -612,5 +616,15 @@ test "each caption on a page has its own number, and makes its puzzle and answer
 
       expect together.stdout == "{printouts}Page: 210 by 297 mm, cells 7 mm\n"
     }
+  })
+}
+
+test "--name needs a paper, and a name that can be printed" with scenarios {
+  with_tool(() => {
+    expect_refused("--seed 1 --name 'Pine Hollow'", "--name needs --paper")
+    expect_refused(
+      "--paper a4 --name '{each("", "  ", "Pine\tHollow", "W".repeat(41))}' --out sheets",
+      "--name must have 1 to 40 characters, not all spaces, and none that's a control character or that SVG can't hold",
+    )
   })
 }

@@ -1,5 +1,7 @@
 // Draws several puzzles on one page, and their key on another.
 import markup
+import unicode
+import ./campground { Name }
 import ./maker { Edition, Recipe }
 import ./page_layout { PageLayout, Rect, caption_height, margin, mm, puzzle_area }
 import ./planting { Pitch }
@@ -9,12 +11,16 @@ import ./sheet
 // Type is sized so that it fits the narrowest paper in DejaVu Serif, a wide font that Linux falls
 // back on.
 const title_size = 7 * mm
+const max_name_size = 5 * mm
 const max_caption_size = 4 * mm
 const note_size = 32 * mm / 10
 const note_spacing = 46 * mm / 10
 
-// The most that a caption's characters average in that font, in percent of their size.
+// Widths in that font, in percent of the type's size: the most that a caption's characters average,
+// the widest character that `is_familiar`, and a usual one that takes a column of a terminal.
 const caption_char_width = 58
+const widest_char_width = 120
+const column_width = 55
 
 const rules: List<Text> = sheet.rules + ["A line with no number may hold any number of tents."]
 
@@ -22,24 +28,28 @@ const rules: List<Text> = sheet.rules + ["A line with no number may hold any num
 type Figure { recipe: Recipe, puzzle: Puzzle, pitches: List<Pitch> = [] }
 
 // This isn't given the answers, so the page can't give them away.
-pub fn draw_puzzles(layout: PageLayout, puzzles: [(Recipe, Puzzle)]) -> Text {
-  draw(layout, sheet.title, rules, puzzles.map(((recipe, puzzle)) => Figure { recipe, puzzle }))
+pub fn draw_puzzles(layout: PageLayout, name: Name?, puzzles: [(Recipe, Puzzle)]) -> Text {
+  draw(layout, name, sheet.title, rules, puzzles.map(((recipe, puzzle)) => Figure {
+    recipe,
+    puzzle,
+  }))
 }
 
-pub fn draw_key(layout: PageLayout, editions: [Edition]) -> Text {
+pub fn draw_key(layout: PageLayout, name: Name?, editions: [Edition]) -> Text {
   figures = editions.map(edition => {
     Figure { recipe: edition.recipe, puzzle: edition.puzzle, pitches: edition.answer.pitches }
   })
 
-  draw(layout, "Key to {sheet.title}", sheet.key_notes, figures)
+  draw(layout, name, "Key to {sheet.title}", sheet.key_notes, figures)
 }
 
-fn draw(layout: PageLayout, title: Str, notes: [Text], figures: [Figure]) -> Text {
+fn draw(layout: PageLayout, name: Name?, title: Str, notes: [Text], figures: [Figure]) -> Text {
   require figures.size == layout.blocks.size
 
   (width, height) = (layout.paper.width, layout.paper.height)
   area = puzzle_area(layout.paper)
-  var parts: List<Html> = [heading(area, title)]
+  var parts: List<Html> = [title_line(area, title)]
+  if name is some(given) { parts.push(name_line(area, "{given}")) }
   for at, figure in figures {
     parts.push(draw_figure(figure, layout.blocks[at], layout.cell_mm))
   }
@@ -56,16 +66,45 @@ fn draw(layout: PageLayout, title: Str, notes: [Text], figures: [Figure]) -> Tex
   sheet.document((width, height), (width * mm, height * mm), body)
 }
 
-fn heading(area: Rect, title: Str) -> Html {
+fn title_line(area: Rect, title: Str) -> Html {
   (x, y) = (area.middle(), margin + title_size)
   "<text class='title' x='{x}' y='{y}' font-size='{title_size}' font-weight='bold'>{title}</text>\n"
+}
+
+fn name_line(area: Rect, name: Str) -> Html {
+  size = min(max_name_size, size_to_fill(area, name, widest_char_width))
+  (x, y) = (area.middle(), area.top - 4 * mm)
+  if name.chars.all(is_familiar) {
+    return "<text class='name' x='{x}' y='{y}' font-size='{size}' xml:space='preserve'>{name}</text>\n"
+  }
+
+  // Another character may be as wide as a word, and accents can pile up to any height. So the name
+  // is given a length, and is cut off short of the title and the puzzles.
+  length = max(unicode.display_width(name), 1) * size * column_width / 100
+  top = margin + title_size + 2 * mm
+  """
+    <clipPath id='name-room'><rect x='{area.left}' y='{top}' width='{area.width()}' height='{area.top - top}'/></clipPath>
+    <text class='name' x='{x}' y='{y}' font-size='{size}' xml:space='preserve' textLength='{length}' lengthAdjust='spacingAndGlyphs' clip-path='url(#name-room)'>{name}</text>
+
+    """
+}
+
+table is_familiar(char: Char) -> Bool {
+  ' '..='\u{17f}'         => true  // Latin
+  '\u{386}'..='\u{3ce}'   => true  // Greek
+  '\u{400}'..='\u{45f}'   => true  // Cyrillic
+  '\u{2010}'..='\u{2027}' => true  // dashes and quotes
+  else                    => false
+}
+
+fn size_to_fill(room: Rect, words: Str, char_width: Int) -> Int {
+  100 * room.width() / (words.char_count() * char_width)
 }
 
 fn draw_figure(figure: Figure, block: Rect, cell_mm: Int) -> Html {
   centered_left = block.middle() - (figure.puzzle.site.width + 1) * cell_mm * mm / 2
 
-  // A block may touch the margin, so the frame has to stay inside it. The counts have room to
-  // spare.
+  // A block may touch the margin, so the frame is kept inside it. The counts can spare the room.
   left = max(centered_left, block.left + (sheet.frame_thickness * cell_mm).ceil_div(2))
   top = block.top + caption_height
   drawing = sheet.placed_figure(figure.puzzle, figure.pitches, left, top, scale: cell_mm)
@@ -74,7 +113,7 @@ fn draw_figure(figure: Figure, block: Rect, cell_mm: Int) -> Html {
 
 fn caption(recipe: Recipe, block: Rect) -> Html {
   words = recipe.caption()
-  size = min(max_caption_size, 100 * block.width() / (words.size * caption_char_width))
+  size = min(max_caption_size, size_to_fill(block, words, caption_char_width))
   (x, y) = (block.middle(), block.top + 5 * mm)
   "<text class='caption' x='{x}' y='{y}' font-size='{size}' font-style='italic'>{words}</text>\n"
 }

@@ -14,10 +14,10 @@ fn arranged(paper: Paper, editions: [Edition]) -> PageLayout {
   page_layout.arrange(paper, editions.map(edition => edition.puzzle.site)) else panic("no fit")
 }
 
-fn both_pages(paper: Paper, editions: [Edition]) -> [Text; 2] {
+fn both_pages(paper: Paper, editions: [Edition], name: Name? = none) -> [Text; 2] {
   layout = arranged(paper, editions)
   puzzles = editions.map(edition => (edition.recipe, edition.puzzle))
-  [draw_puzzles(layout, puzzles), draw_key(layout, editions)]
+  [draw_puzzles(layout, name, puzzles), draw_key(layout, name, editions)]
 }
 
 // How far a figure is moved across and down, and its scale.
@@ -94,14 +94,23 @@ test "a key is headed as one, and has its notes in place of the rules" {
   expect words_of(key, "note").join(" ").replace("&#39;", "'") == sheet.key_notes.join(" ")
 }
 
-test "no type is under 2.5 mm, even with the smallest cells and the longest caption for a block" {
+test "no type is under 2.5 mm, even with the smallest cells and the longest caption and name" {
   (paper, editions) = (Paper { width: 140, height: 140 }, [made(9, 11, :medium, u64.max_value())])
   expect arranged(paper, editions).cell_mm == 6
-  for svg in both_pages(paper, editions) {
+  for svg in both_pages(paper, editions, Name.read(each("W", "松").repeat(40))) {
     for element in elements(svg, "font-size") {
       // The counts take their size from a group, which is scaled with the figure.
       scale = if element.starts_with("<g") { transform_of(figures_of(svg)[0]).2 } else { 1 }
       expect 2 * scale * number(attribute(element, "font-size")) >= 5 * mm
     }
+  }
+}
+
+test "both pages show the name with all its spaces, if there is one" {
+  (paper, typed) = (Paper { width: 210, height: 297 }, each(" Pine   Hollow", "松  の谷 "))
+  for svg in both_pages(paper, family_mix(1)) { expect words_of(svg, "name") == [] }
+  for svg in both_pages(paper, family_mix(1), Name.read(typed)) {
+    expect words_of(svg, "name") == [typed]
+    expect attribute(elements(svg, "class='name'")[0], "xml:space") == "preserve"
   }
 }

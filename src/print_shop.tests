@@ -1,5 +1,6 @@
 // A print shop's software may read only SVG 1.1. Chromium reads more, so test/visible.sh can't tell
 // whether a sheet keeps to that.
+import ./campground { Name }
 import ./maker { Grade, Recipe }
 import ./page
 import ./page_layout
@@ -9,15 +10,16 @@ import ./sheet
 
 // The part of SVG 1.1 that a sheet may use. Look a name up in that standard before you add it.
 table own_attributes(element: Str) -> Str? {
-  "svg"    => "xmlns xmlns:xlink viewBox width height"
-  "defs"   => ""
-  "g"      => "transform"
-  "use"    => "xlink:href x y"
-  "rect"   => "x y width height rx"
-  "circle" => "cx cy r"
-  "path"   => "d"
-  "text"   => "x y dy"
-  else     => none
+  "svg"      => "xmlns xmlns:xlink viewBox width height"
+  "defs"     => ""
+  "clipPath" => ""
+  "g"        => "transform"
+  "use"      => "xlink:href x y"
+  "rect"     => "x y width height rx"
+  "circle"   => "cx cy r"
+  "path"     => "d"
+  "text"     => "x y dy xml:space textLength lengthAdjust clip-path"
+  else       => none
 }
 
 // SVG 1.1 allows these on each of those elements.
@@ -85,13 +87,14 @@ test "both sheets keep to SVG 1.1, and place every tree and tent in it" (
 }
 
 test "a page and its key keep to SVG 1.1 too" {
+  name = each(none, Name.read("Pine Hollow"), Name.read("松の谷"))
   recipe = Recipe { site: Site { width: 8, height: 8 }, grade: :hard, seed: 1 }
   edition = maker.make(recipe) else panic("no puzzle was made")
   layout = page_layout.arrange(Paper { width: 210, height: 297 }, [recipe.site, recipe.site])
     else panic("they don't fit")
   for (svg, tents) in [
-    (page.draw_puzzles(layout, List.filled(2, (recipe, edition.puzzle))), 0),
-    (page.draw_key(layout, [edition, edition]), 26),
+    (page.draw_puzzles(layout, name, List.filled(2, (recipe, edition.puzzle))), 0),
+    (page.draw_key(layout, name, [edition, edition]), 26),
   ] {
     elements = read_elements(svg)
     expect_svg_1_1(elements)

@@ -81,6 +81,6 @@ test "a page states a sheet's rules once, and what a line with no number may hol
   puzzle = maker.make(recipe)?.puzzle else panic("no puzzle was made")
   layout = page_layout.arrange(Paper { width: 210, height: 297 }, [recipe.site])
     else panic("it doesn't fit")
-  expect stated_rules(page.draw_puzzles(layout, [(recipe, puzzle)]))
+  expect stated_rules(page.draw_puzzles(layout, none, [(recipe, puzzle)]))
     == stated_rules(sheet.draw_puzzle(recipe, puzzle)) + [Rule.no_count]
 }
