@@ -24,3 +24,10 @@ expect_equal "checksum of the printout" "$(cksum < printed | cut -d ' ' -f 1)" 5
 # Another run with the same seed makes the same sheets.
 "$PROGRAM" --width 30 --grade expert --seed 1 --out again > /dev/null
 diff -r sheets again
+
+# The longest name that a page's file can have is one that a real disk takes.
+seed=18446744073709551615
+also="--also 10x10-medium-$seed"
+"$PROGRAM" --paper 1000x1000 --width 10 --grade medium --seed $seed $also $also $also $also $also \
+  --out pages > /dev/null
+expect_equal "captions on the page and its key" "$(cat pages/* | grep -c "class='caption'")" 12

@@ -2,6 +2,7 @@
 // it, so this catches one that's missing, pale, covered or out of place, whatever the cause.
 
 const cellSize = 60;
+const pixelsPerMm = 5;
 
 // The sheets are drawn with this much room around them, to show what runs off the page.
 const border = 100;
@@ -18,6 +19,8 @@ const leastPixels = {
   "svg > path": 1000,
 };
 
+const lengthInMm = (svg, side) => parseInt(svg.getAttribute(side));
+
 // Images that start loading now hold back the page's load event, which is when they're read.
 function imageOf(svg, leftOut = []) {
   const copy = svg.cloneNode(true);
@@ -26,9 +29,10 @@ function imageOf(svg, leftOut = []) {
     if (leftOut.includes(originals[at])) element.remove();
   });
 
-  const width = svg.viewBox.baseVal.width + 2 * border;
-  const height = svg.viewBox.baseVal.height + 2 * border;
-  copy.setAttribute("viewBox", `${-border} ${-border} ${width} ${height}`);
+  const width = lengthInMm(svg, "width") * pixelsPerMm + 2 * border;
+  const height = lengthInMm(svg, "height") * pixelsPerMm + 2 * border;
+  const unitsPerPixel = svg.viewBox.baseVal.width / (width - 2 * border);
+  copy.setAttribute("viewBox", [-border, -border, width, height].map(n => n * unitsPerPixel).join(" "));
   copy.setAttribute("width", width);
   copy.setAttribute("height", height);
   const image = new Image();
@@ -85,10 +89,50 @@ function cellOf(element) {
 
 const isTree = use => use.getAttributeNS("http://www.w3.org/1999/xlink", "href") === "#tree";
 
+// Where a part of a page may put ink: the top 20 mm inside the margin, the bottom 20 mm, or between.
+function roomFor(svg, part) {
+  const [width, height] = [lengthInMm(svg, "width"), lengthInMm(svg, "height")];
+  const strip = part.matches(".title, .name") ? [10, 30]
+    : part.matches(".note") ? [height - 30, height - 10]
+    : [30, height - 30];
+  const [left, right, top, bottom] = [10, width - 10, ...strip].map(mm => mm * pixelsPerMm);
+  return { left, right, top, bottom };
+}
+
+// A page's parts are its lines of words and its figures, each of which is a sheet's, scaled.
+function inspectPage(svg) {
+  const elements = [...svg.querySelectorAll("text:not(.count), g[transform]")];
+  const parts = elements.map(element => ({ element, without: imageOf(svg, [element]) }));
+  const [whole, bare, blank] = [[], elements, [...svg.children]].map(leftOut => imageOf(svg, leftOut));
+  const unclipped = imageOf(svg, [...svg.querySelectorAll("clipPath")]);
+
+  return () => {
+    const faults = [], page = onWhitePaper(whole), taken = [];
+    const inkOf = image => difference(onWhitePaper(image), onWhitePaper(blank));
+    if (inkOf(bare).length > 0) faults.push("has a stray mark");
+
+    const { left, right } = roomFor(svg, elements[0]);
+    if (!inkOf(unclipped).every(({ x }) => left <= x && x < right)) faults.push("is too wide");
+
+    for (const { element, without } of parts) {
+      const pixels = difference(page, onWhitePaper(without));
+      const [box, room] = [boxAround(pixels), roomFor(svg, element)];
+      const fault = problem => faults.push(`${problem}: ${element.cloneNode().outerHTML}`);
+      if (pixels.length < leastPixels["text:not(.count)"]) fault(`shows only ${pixels.length} pixels`);
+      if (!pixels.every(pixel => has(room, pixel))) fault("leaves its part of the page");
+      if (taken.some(other => overlap(box, other))) fault("runs into another part");
+      taken.push(box);
+    }
+
+    return faults;
+  };
+}
+
 // Starts drawing a sheet, and returns a function that lists its faults once that's done.
-function inspect(source) {
+function inspect(name, source) {
   const svg = new DOMParser().parseFromString(source, "image/svg+xml").documentElement;
   if (!(svg instanceof SVGSVGElement) || svg.querySelector("parsererror")) return () => ["isn't SVG"];
+  if (name.includes("tents-page-")) return inspectPage(svg);
 
   const things = Object.entries(leastPixels).flatMap(([selector, least]) =>
     [...svg.querySelectorAll(selector)].map(element => ({ element, least, without: imageOf(svg, [element]) })));
@@ -137,7 +181,7 @@ function inspect(source) {
 }
 
 const sheets = [...document.querySelectorAll("script[data-name]")]
-  .map(script => ({ name: script.dataset.name, faults: inspect(script.textContent) }));
+  .map(script => ({ name: script.dataset.name, faults: inspect(script.dataset.name, script.textContent) }));
 
 window.onload = () => {
   const faults = sheets.flatMap(sheet => sheet.faults().map(fault => `${sheet.name} ${fault}`));
