@@ -19,6 +19,25 @@ claim before sheet.draw_puzzle(recipe, puzzle) {
 
 claim before sheet.draw_key(edition) { maker.make returned some(edition) }
 
+claim before page.draw_puzzles(_, _, puzzles) {
+  every shown in puzzles {
+    any maker.make(asked) returned made {
+      made is some(edition) and shown == (asked, edition.puzzle)
+    }
+  }
+}
+
+claim before page.draw_key(_, _, editions) {
+  every edition in editions { maker.make returned some(edition) }
+}
+
+// A page is drawn by the layout that was found for its puzzles, in their order.
+claim before save_pages(_, layout, _, editions) {
+  any page_layout.arrange(_, sites) returned found {
+    found == layout and sites == editions.map(edition => edition.puzzle.site)
+  }
+}
+
 claim before plain_text.draw(puzzle, tents) {
   any maker.make(_) returned made {
     made is some(edition)
