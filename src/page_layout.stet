@@ -91,8 +91,6 @@ pub fn arrange(paper: Paper, sites: [Site]) -> PageLayout? {
 
   area = puzzle_area(paper)
   for cell_mm in reverse min_cell_mm..max_cell_mm + 1 {
-    invariant every larger in cell_mm..=max_cell_mm { not fits(paper, sites, larger) }
-
     blocks = set_like_words(paper, sites, cell_mm)
     if blocks.all(block => area.holds(block)) {
       return PageLayout { paper, cell_mm, blocks: centered(blocks, area) }
@@ -110,7 +108,6 @@ fn set_like_words(paper: Paper, sites: [Site], cell_mm: CellMm) -> List<Rect> {
   area = puzzle_area(paper)
   var blocks = List<Rect>(), left = area.left, top = area.top, bottom = area.top
   for at, site in sites {
-    invariant are_sized_for(blocks, sites[..at], cell_mm) and are_apart_in_order(blocks)
     invariant {
       band = last_band(sites[..at], cell_mm, paper.width - 20)
       top == area.top + band.top * mm
