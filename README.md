@@ -32,6 +32,21 @@ A side has 2 to 50 cells, and any other width or height is refused. A site of up
 takes under a second, and a rare expert one about five. The largest, 50 by 50, takes from half a
 minute to a few minutes.
 
+## A whole page
+    tmp/tents --paper a4 --width 6 --grade easy --also 8x8-hard --also 12x12-expert-3 \
+      --name "Pine Hollow" --out sheets
+
+This saves a page that's ready to print, and its key, in place of the single sheets.
+
+| Option | Value |
+|-|-|
+| `--paper` | `a4`, `a5`, `letter`, or a width and height such as `297x210`, in whole millimeters from 140 to 1000 |
+| `--also`, up to five times | Another puzzle's width, height, grade and number, as in `6x5-easy-42`. `6x5-easy` gets a random number |
+| `--name` | The campground's name, of 1 to 40 characters |
+
+The puzzles are set in order, like words, with the largest cell from 6 to 20 mm at which they all fit.
+If there's none, the command says so before it makes any.
+
 ## What's proved
 For every puzzle that's made, of any size, grade and seed, by the rules in src/rules.stet:
 - In the key, tents and trees pair off one to one, side by side, and no two tents touch.
@@ -46,14 +61,21 @@ These are proved too, each as far as it says:
 - **Grades.** An easy puzzle hides no count, and a medium one at most half. The program's solver
   finishes each puzzle with no more than its grade's reasoning, and can't finish a hard or expert
   one with that of the grade below. That the solver reasons as the table says is only tested.
-- **The command** makes at most one puzzle in a run, and passes just that one to be drawn as text, as
-  a sheet and as a key. It passes the tents to be drawn as text only with `--answer`. What's drawn
-  from them, and which file it goes in, is only tested.
+- **The command** makes at most one puzzle in a run without `--paper`. With or without it, it passes
+  only puzzles that it made to be drawn as text, as a sheet or page, and as a key. It passes the tents
+  to be drawn as text only with `--answer`. What's drawn from them, and which file it goes in, is only
+  tested.
 - **The limit.** The command never starts making a puzzle with a side over 50, and touches no file or
   folder until it has made a puzzle. That it takes sides of 2 to 50, and how it refuses others, is
   only tested.
-- **The layout** has room on the page for the whole grid and its counts, and its size in millimeters
+- **A single sheet's layout** has room for the whole grid and its counts, and its size in millimeters
   makes a cell 12 mm square. That the SVG follows the layout is only tested.
+- **A page's layout** gives each puzzle a block of the right size. The blocks are at least 8 mm apart
+  and 10 mm from each edge, and leave 20 mm more for the heading and for the rules. The cell is the
+  largest from 6 to 20 mm that fits, by src/page_rules.stet, and there's no layout only if none does.
+  That the bands are centered, and that the SVG follows the layout, is only tested.
+- **A page is all or nothing.** No puzzle is started until a layout is found, and no page is saved if
+  one of its puzzles isn't found. The messages, and that nothing is printed, are only tested.
 
 ## What's only tested
 - That a puzzle is found at all, that it has any trees, and that a large site has about one tent to
@@ -70,6 +92,11 @@ These are proved too, each as far as it says:
 - That the pictures, counts, ropes, grid lines and words can be seen, even in gray, that nothing runs
   off the page, and that a puzzle's empty cells are blank. test/visible.sh draws two puzzles and
   their keys in Chromium, and is skipped if that isn't installed. No test uses a printer.
-- That both sheets use only elements and attributes of SVG 1.1, and place every tree and tent with
-  them. src/print_shop.tests reads their markup. No test draws them in software that reads only 1.1.
+- That a page's words and puzzles keep out of its margins and off each other, and that no type is
+  under 2.5 mm. test/visible.sh also draws four full pages and their keys, with the widest names and
+  captions, in the usual font and a wide one.
+- That each caption on a page makes the same puzzle and answer in a run of its own.
+- That sheets, pages and keys use only elements and attributes of SVG 1.1, and place every tree and
+  tent with them. src/print_shop.tests reads their markup. No test draws them in software that reads
+  only 1.1.
 - The options, the files and the exit codes.
