@@ -1,8 +1,11 @@
 # Notes
 
 ## Open questions
-- Is a name's "character" a Unicode code point? It's taken to be, so an accent that's typed apart from
-  its letter counts as one more, and a flag as two.
+- What should `--no-zeros` do with a 0 that the puzzle needs? The ticket leaves out every 0, but then
+  6 by 6, medium, no. 2 has more than one answer (rules 4 and 9), and 6 by 6, easy, no. 15 can't be
+  finished by easy reasoning (rule 5). So such a 0 stays, and the command says so. Of 300 puzzles of
+  8 by 8 in each grade, 30 easy, 140 medium, 127 hard and 109 expert ones keep a 0. To be rid of those,
+  the option would have to show other counts, make another puzzle, or refuse that number.
 
 ## Rules that must always hold
 A page and its key are sheets too.
@@ -15,7 +18,7 @@ A page and its key are sheets too.
 6. The key is the answer to my puzzle, with a rope from each tent to its tree, and the puzzle itself
    gives nothing away.
 7. For sides of up to 50, the size, grade and number on my sheet make the same puzzle and key again,
-   in any later version.
+   in any later version. To get the same margins, I give `--no-zeros` again if I gave it before.
 8. All that's on a sheet can be seen, and lies on its page.
 9. The rules on my sheet are all that I need. If my tents obey them, they stand where the key's do.
 10. A site with a side over 50 is refused at once, and leaves nothing behind.
@@ -24,6 +27,9 @@ A page and its key are sheets too.
     edge, and no cell is under 6 mm.
 13. I'm told that puzzles won't fit only if no cell size fits, and else I get the largest.
 14. The caption of any puzzle on a page makes that same puzzle and answer in a run of its own.
+15. With `--no-zeros`, the trees, the tents, the ropes and every count other than 0 are just as they
+    are without it.
+16. In one run, the printout, the sheet or page, and its key all show the same counts.
 
 ## Other rules
 - `--out` makes its folder, and saves `tents-8x8-hard-7-key.svg` and then `tents-8x8-hard-7.svg`, named
@@ -39,7 +45,7 @@ A page and its key are sheets too.
   site, such as 4 by 4, two may match by chance.
 - "As many counts as deduction allows" means that no count that's left could be erased too. It needn't
   be the fewest possible.
-- An easy puzzle hides no count.
+- Without `--no-zeros`, an easy puzzle hides no count.
 - A grade goes by its reasoning, so a hard puzzle needn't hide more than a medium one.
 - No grade reasons from the total of the counts, so a puzzle may show one that subtraction would give.
 - A rare seed plants few tents for its site, and isn't passed over for that.
@@ -47,6 +53,15 @@ A page and its key are sheets too.
 - The key shows the same counts as its puzzle. Where tents can be paired in two ways, it shows one.
 - Without `--paper`, a sheet doesn't shrink. A cell prints 12 mm wide, so from 16 columns a sheet is
   wider than A4 or Letter.
+
+### With `--no-zeros`
+- Every 0 is left out, as a hidden count is, if the grade's reasoning can still finish the puzzle. So an
+  easy puzzle may hide counts, and a medium one more than half.
+- Otherwise each 0 is tried in turn, rows from the top and then columns from the left, and stays only
+  if that reasoning can't do without it. A hard or expert puzzle needs every count that it shows, so it
+  doesn't change.
+- Each puzzle that keeps a 0 is named in a line on standard error. The exit code is still 0.
+- Each file's name gains `-no-zeros`, once, just before `-key.svg` or `.svg`, even if no 0 was left out.
 
 ### A page
 - A page is exactly the paper's size. Inside its 10 mm margin, the top 20 mm hold the title and any
@@ -66,6 +81,8 @@ A page and its key are sheets too.
   it exits with 1, and names the first such one's size and grade. Either way, nothing goes to standard
   output, and no folder or file is made.
 - `--also` or `--name` without `--paper` is a bad option, and so is a sixth `--also`.
+- A name's character is a Unicode code point, so an accent that's typed apart from its letter counts as
+  one more, and a flag as two.
 - A name is refused if it's all spaces of any kind, or has a control character, U+FFFE, U+FFFF or bytes
   that aren't UTF-8. One that looks like an option has to be joined on, as in `--name=-Pines-`.
 - A name is shown as typed, with all its spaces. A long name or caption is set in smaller type.
