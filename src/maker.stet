@@ -66,6 +66,33 @@ pub fn make(recipe: Recipe) -> Edition? {
   none
 }
 
+// The edition as it's printed. Zeros go only once it's made, so they can't change which camp it
+// has.
+pub fn make_to_print(recipe: Recipe, no_zeros: Bool) -> Edition? {
+  usual = try make(recipe)
+  if not no_zeros { return usual }
+  Edition { ..usual, puzzle: erase_zeros(usual.puzzle, recipe.grade) }
+}
+
+// Keeps each 0 that the grade's reasoning can't do without. A blank may stand for any number, so
+// erasing such a 0 would leave a camper stuck, or with a second answer.
+fn erase_zeros(usual: Puzzle, grade: Grade) -> Puzzle {
+  // These grades have no count left to spare.
+  if grade.erasure == :all_it_can { return usual }
+
+  bare = usual.without_zeros()
+  if can_solve(bare, grade.reasoning) { return bare }
+
+  var puzzle = usual
+  for line in usual.site.lines() {
+    if usual.count(line) != 0 { continue }
+    harder = puzzle.without_count(line)
+    if can_solve(harder, grade.reasoning) { puzzle = harder }
+  }
+
+  puzzle
+}
+
 // Erases counts in a random order, and keeps each that the grade's reasoning can't do without.
 // One pass is enough, since erasing more never makes a count less necessary.
 fn erase_counts(whole: Puzzle, grade: Grade, edit rng: Rng) -> Puzzle {

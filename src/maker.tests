@@ -115,3 +115,71 @@ test "a recipe always makes the same puzzle, and another seed or grade makes ano
   expect made(8, 8, :hard, 1).puzzle.trees != made(8, 8, :hard, 2).puzzle.trees
   expect made(8, 8, :easy, 1).puzzle.trees != made(8, 8, :medium, 1).puzzle.trees
 }
+
+fn zero_lines(puzzle: Puzzle) -> List<Line> {
+  puzzle.site.lines().filter(line => puzzle.count(line) == 0)
+}
+
+fn with_every_zero_erased(usual: Puzzle) -> Puzzle {
+  var puzzle = usual
+  for edit count in puzzle.row_counts {
+    if count == 0 { count = none }
+  }
+
+  for edit count in puzzle.column_counts {
+    if count == 0 { count = none }
+  }
+
+  puzzle
+}
+
+fn made_without_zeros(usual: Edition) -> Edition {
+  make_to_print(usual.recipe, no_zeros: true) else panic("no puzzle was made")
+}
+
+table skill_for(grade: Grade) -> camper.Skill {
+  :easy or :medium => :direct
+  :hard            => :crowding
+  :expert          => :what_if
+}
+
+fn expect_only_needed_zeros(usual: Edition) {
+  edition = made_without_zeros(usual)
+  (puzzle, skill) = (edition.puzzle, skill_for(usual.recipe.grade))
+  expect edition.answer.pitches == usual.answer.pitches
+  expect with_every_zero_erased(puzzle) == with_every_zero_erased(usual.puzzle)
+  expect model.arrangements(puzzle) == [Set.of(edition.answer.tents())]
+  expect can_finish(puzzle, skill)
+  for line in zero_lines(puzzle) {
+    expect usual.puzzle.count(line) == 0 and not can_finish(puzzle.without_count(line), skill)
+  }
+}
+
+test "a 0 is left out unless a camper needs it, and nothing else changes" (
+  width: SmallSide,
+  height: SmallSide,
+  grade: Grade,
+  seed: u64,
+) {
+  set_time_limit(120s)
+  expect_only_needed_zeros(made(width, height, grade, seed))
+}
+
+test "a tiny or narrow site, which has many zeros, keeps only those that a camper needs" {
+  (width, height) = each((3, 3), (4, 3), (2, 7), (15, 2))
+  expect_only_needed_zeros(made(width, height, each(Grade.all), u64(each(0..10))))
+}
+
+test "a 0 stays if there would be a second answer without it" {
+  (grade, seed) = each((Grade.medium, 2), (Grade.hard, 3), (Grade.expert, 0))
+  usual = made(6, 6, grade, u64(seed))
+  expect model.arrangements(with_every_zero_erased(usual.puzzle)).size > 1
+  expect_only_needed_zeros(usual)
+}
+
+test "a 0 stays if an easy puzzle wouldn't be easy without it" {
+  usual = made(6, 6, :easy, 15)
+  bare = with_every_zero_erased(usual.puzzle)
+  expect model.arrangements(bare).size == 1 and not can_finish(bare, :direct)
+  expect_only_needed_zeros(usual)
+}

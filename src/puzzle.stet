@@ -117,3 +117,15 @@ pub fn Puzzle.without_count(self, line: Line) -> Puzzle {
 
   erased
 }
+
+pub fn Puzzle.without_zeros(self) -> Puzzle {
+  Puzzle {
+    ..self,
+    row_counts: blank_zeros(@row_counts),
+    column_counts: blank_zeros(@column_counts),
+  }
+}
+
+fn blank_zeros(counts: [Int?]) -> List<Int?> {
+  counts.map(count => if count == 0 { none } else { count })
+}
