@@ -10,36 +10,37 @@ import ./puzzle { Side, Site, max_side, min_side }
 import ./request { Request }
 import ./sheet
 
-// Only what `make` returned is passed on to be drawn. Where each drawing goes is only tested.
+// Only what `make_to_print` returned is passed on to be drawn. Where each drawing goes is only
+// tested.
 claim before sheet.draw_puzzle(recipe, puzzle) {
-  any maker.make(asked) returned made {
+  any maker.make_to_print(asked, _) returned made {
     made is some(edition) and recipe == asked and puzzle == edition.puzzle
   }
 }
 
-claim before sheet.draw_key(edition) { maker.make returned some(edition) }
+claim before sheet.draw_key(edition) { maker.make_to_print returned some(edition) }
 
 claim before page.draw_puzzles(_, _, puzzles) {
   every shown in puzzles {
-    any maker.make(asked) returned made {
+    any maker.make_to_print(asked, _) returned made {
       made is some(edition) and shown == (asked, edition.puzzle)
     }
   }
 }
 
 claim before page.draw_key(_, _, editions) {
-  every edition in editions { maker.make returned some(edition) }
+  every edition in editions { maker.make_to_print returned some(edition) }
 }
 
 // A page is drawn by the layout that was found for its puzzles, in their order.
-claim before save_pages(_, layout, _, editions) {
+claim before save_pages(_, layout, _, editions, _) {
   any page_layout.arrange(_, sites) returned found {
     found == layout and sites == editions.map(edition => edition.puzzle.site)
   }
 }
 
 claim before plain_text.draw(puzzle, tents) {
-  any maker.make(_) returned made {
+  any maker.make_to_print(_, _) returned made {
     made is some(edition)
       and puzzle == edition.puzzle
       and (tents.is_empty() or tents == edition.answer.tents())
@@ -58,7 +59,7 @@ claim before maker.make(_) {
 claim before maker.make(recipe) { recipe.site.width <= 50 and recipe.site.height <= 50 }
 
 // A run that makes no puzzle leaves no folder or file behind.
-claim before save_sheets(_, edition) { maker.make returned some(edition) }
+claim before save_sheets(_, edition, _) { maker.make_to_print returned some(edition) }
 claim never uses files except [save_sheets, save_pages]
 
 // Nor does a page that lacks one of its puzzles.
@@ -80,6 +81,7 @@ data Options {
   grade: Grade = :hard,  // harder grades tend to hide more counts
   seed: u64?,            // make the puzzle with this number again, in place of a random one
   answer: Bool,          // print the answer below the puzzle
+  no_zeros: Bool,        // leave out each count of 0, unless the puzzle needs it
   out: cli.File?,        // save the puzzle and its key as SVG in this folder
   paper: Paper?,         // lay out a page: a4, a5, letter, or a size in mm such as 297x210
   also: List<Request>,   // add a puzzle to the page, such as 6x5-easy or 6x5-easy-42 (up to 5)
@@ -91,6 +93,11 @@ data Options {
 
 Options is cli.Cli {
   grade as "--grade", out as "-o --out FOLDER", paper as "--paper SIZE", also as "--also PUZZLE"
+}
+
+// Sheets without zeros don't replace the usual ones.
+fn Options.file_suffix(self) -> Str {
+  if @no_zeros { "-no-zeros" } else { "" }
 }
 
 fn main() -> u8 {
@@ -106,13 +113,15 @@ fn main() -> u8 {
 }
 
 fn run_sheet(options: Options, recipe: Recipe) -> u8 {
-  edition = maker.make(recipe) else return io.report(
+  edition = maker.make_to_print(recipe, options.no_zeros) else return io.report(
     1,
     "tents: found no {recipe.grade.name} puzzle on so small a site. Try a larger one, or an easier grade.",
   )
 
   if options.out is some(folder) {
-    save_sheets(folder.path(), edition) catch e { return io.report(3, "tents: {e}") }
+    save_sheets(folder.path(), edition, options.file_suffix()) catch e {
+      return io.report(3, "tents: {e}")
+    }
   }
 
   Console.print(printout(edition, options.answer))
@@ -127,7 +136,7 @@ fn run_page(options: Options, paper: Paper, recipes: [Recipe]) -> u8 {
 
   var editions = List<Edition>()
   for recipe in recipes {
-    edition = maker.make(recipe) else return io.report(
+    edition = maker.make_to_print(recipe, options.no_zeros) else return io.report(
       1,
       "tents: found no {recipe.grade.name} puzzle on a site of {recipe.site.width} by {recipe.site.height}. Try a larger one, or an easier grade.",
     )
@@ -136,7 +145,7 @@ fn run_page(options: Options, paper: Paper, recipes: [Recipe]) -> u8 {
   }
 
   if options.out is some(folder) {
-    save_pages(folder.path(), layout, options.name, editions) catch e {
+    save_pages(folder.path(), layout, options.name, editions, options.file_suffix()) catch e {
       return io.report(3, "tents: {e}")
     }
   }
@@ -167,9 +176,9 @@ fn printout(edition: Edition, shows_answer: Bool) -> Text {
 }
 
 // The files are named for their recipe, so they never replace another puzzle's.
-fn save_sheets(folder: Path, edition: Edition) {
+fn save_sheets(folder: Path, edition: Edition, suffix: Str) {
   recipe = edition.recipe
-  name = "tents-{recipe.label()}"
+  name = "tents-{recipe.label()}{suffix}"
   io.make_folders(folder)
 
   // The key goes first, so that a failure can't leave a puzzle without one.
@@ -177,9 +186,9 @@ fn save_sheets(folder: Path, edition: Edition) {
   save_sheet("{folder}/{name}.svg", sheet.draw_puzzle(recipe, edition.puzzle))
 }
 
-fn save_pages(folder: Path, layout: PageLayout, name: Name?, editions: [Edition]) {
+fn save_pages(folder: Path, layout: PageLayout, name: Name?, editions: [Edition], suffix: Str) {
   labels = editions.map(edition => edition.recipe.label())
-  file = "tents-page-{layout.paper}-{labels.join("+")}"
+  file = "tents-page-{layout.paper}-{labels.join("+")}{suffix}"
   puzzles = editions.map(edition => (edition.recipe, edition.puzzle))
   io.make_folders(folder)
   save_sheet("{folder}/{file}-key.svg", page.draw_key(layout, name, editions))

@@ -628,3 +628,212 @@ test "--name needs a paper, and a name that can be printed" with scenarios {
     )
   })
 }
+
+test "--no-zeros blanks the zeros of rows and columns" with scenarios {
+  stdout = """
+    6 by 6, easy, no. 42
+
+    . . T . . T  2
+    T . . . . .  1
+    . T T . T .  1
+    . . . . . .  2
+    . . . . T .
+    . T . . . .  2
+    2   3   3
+
+    """
+  file = "sheets/tents-6x6-easy-42-no-zeros"
+  with_tool(() => {
+    expect run_command("--width 6 --height 6 --grade easy --seed 42 --no-zeros --out sheets")
+      == CommandResult { stdout, stderr: "saved {file}-key.svg\nsaved {file}.svg\n" }
+  })
+}
+
+test "--no-zeros blanks them in the answer too, and medium may then hide over half" with scenarios {
+  stdout = """
+    8 by 8, medium, no. 1
+
+    . T . . . . . .  2
+    . . . T . . . .
+    . . T . . . . T  2
+    T . . . . T T .
+    . T . . . . . .
+    . . . . T . . .
+    T . T . . . . T  1
+    . . . T . . . .
+    4   2       3
+
+    Answer
+
+    A T . A . . . .  2
+    . . . T . . . .
+    A . T . . . A T  2
+    T . A . A T T .
+    A T . . . . A .
+    . . . A T . . .
+    T . T . . . A T  1
+    A . A T A . . .
+    4   2       3
+
+    """
+  with_tool(() => {
+    expect run_command("--width 8 --height 8 --grade medium --seed 1 --no-zeros --answer")
+      == CommandResult { stdout }
+  })
+}
+
+test "a puzzle with no 0 prints as usual, but its files are named for --no-zeros" with scenarios {
+  stdout = """
+    8 by 8, hard, no. 3
+
+    T . . . . . . T
+    . . . . T . . .
+    . . . . . . . T
+    . . . . . . . .
+    T . . . T . . .  1
+    . . . . . . . T
+    . . T . T . . .
+    . T . T . T . .
+      1     3   4
+
+    """
+  file = "sheets/tents-8x8-hard-3-no-zeros"
+  with_tool(() => {
+    expect run_command("--width 8 --height 8 --grade hard --seed 3 --no-zeros --out sheets")
+      == CommandResult { stdout, stderr: "saved {file}-key.svg\nsaved {file}.svg\n" }
+  })
+}
+
+test "--no-zeros keeps a count of 10" with scenarios {
+  stdout = """
+    3 by 26, easy, no. 184
+
+     .  .  T  1
+     .  .  T
+     .  T  .  2
+     .  .  T
+     .  .  .  1
+     .  .  T  1
+     T  .  .  1
+     .  .  .  1
+     T  T  .
+     .  .  .  1
+     .  .  .
+     .  .  .  1
+     .  T  .
+     .  .  T  1
+     .  .  .
+     T  .  .  1
+     .  .  .
+     .  .  T  1
+     .  .  .
+     T  .  .  1
+     .  .  .
+     .  .  T  1
+     .  T  .
+     .  .  .  1
+     .  T  .
+     .  .  .  1
+     3 10  3
+
+    """
+  with_tool(() => {
+    expect run_command("--width 3 --height 26 --grade easy --seed 184 --no-zeros")
+      == CommandResult { stdout }
+  })
+}
+
+test "--no-zeros goes for every puzzle on a page" with scenarios {
+  stdout = """
+    6 by 6, easy, no. 1
+
+    . . . . T .  2
+    . . . T T .  1
+    T . . . . .  1
+    . . . . . .  1
+    T . T T . .  1
+    . T . . . .  2
+    2   2 1 2 1
+
+    6 by 6, medium, no. 4
+
+    . T . . . T
+    . . . . . .  1
+    . . . T . .
+    T . . . T .
+    T . . . . .
+    . . . T . .
+    1   1   3
+
+    8 by 8, expert, no. 2
+
+    . . T . T . T .
+    . T . . . T . .
+    . . . . . T . .  2
+    . . . . . . T .
+    . . T . . . . .
+    . . . . . . . .
+    T . . T . . T T  1
+    . T . . . . . .  3
+    2   1       1
+
+    Page: 210 by 297 mm, cells 13 mm
+
+    """
+  extras = "--also 6x6-medium-4 --also 8x8-expert-2"
+  file = "sheets/tents-page-210x297-6x6-easy-1+6x6-medium-4+8x8-expert-2-no-zeros"
+  with_tool(() => {
+    expect run_command(
+      "--paper a4 --width 6 --height 6 --grade easy --seed 1 {extras} --no-zeros --out sheets"
+    ) == CommandResult { stdout, stderr: "saved \"{file}-key.svg\"\nsaved \"{file}.svg\"\n" }
+  })
+}
+
+test "zeros are shown without --no-zeros" with scenarios {
+  stdout = """
+    6 by 6, easy, no. 42
+
+    . . T . . T  2
+    T . . . . .  1
+    . T T . T .  1
+    . . . . . .  2
+    . . . . T .  0
+    . T . . . .  2
+    2 0 3 0 3 0
+
+    """
+  with_tool(() => {
+    expect run_command("--width 6 --height 6 --grade easy --seed 42") == CommandResult { stdout }
+  })
+}
+
+test "the help lists --no-zeros, which takes no value" with scenarios {
+  with_tool(() => {
+    expect run_command("--help").stdout.contains("\n  --no-zeros  ")
+    expect_refused("--no-zeros=yes --out sheets", "--no-zeros doesn't take a value")
+  })
+}
+
+test "--no-zeros saves the counts that it prints, and changes nothing else in any file"
+    with scenarios {
+  // Easy no. 42 loses all its zeros, but easy no. 15 and medium no. 13 only some.
+  paper = each("", "--paper a4 --also 6x6-easy-15 --also 6x6-easy-42")
+  arguments = "--width 6 --grade {each(Grade.all).name} --seed 13 {paper} --out maps"
+  with_tool(() => {
+    usual = run_command(arguments)
+    usual_files = saved_files(usual)
+    result = run_command("{arguments} --no-zeros")
+    expect saved_files(usual) == usual_files and saved_files(result).size == 2
+    for which, svg in saved_files(result) {
+      expect all_but_zeros(svg) == all_but_zeros(usual_files[which])
+      figures = if paper.is_empty() { [svg] } else { figures_of(svg) }
+      printouts = result.stdout.split_text("\n\n").filter(part => part.contains("T"))
+      expect figures.map(figure => "{plain_text.draw(read_puzzle(figure)).trim_end()}")
+        == printouts.map(part => "{part.trim_end()}")
+    }
+  })
+}
+
+fn all_but_zeros(svg: Str) -> Text {
+  svg.lines().filter(line => not line.ends_with(">0</text>")).join("\n")
+}

@@ -28,6 +28,8 @@ diff -r sheets again
 # The longest name that a page's file can have is one that a real disk takes.
 seed=18446744073709551615
 also="--also 10x10-medium-$seed"
-"$PROGRAM" --paper 1000x1000 --width 10 --grade medium --seed $seed $also $also $also $also $also \
-  --out pages > /dev/null
-expect_equal "captions on the page and its key" "$(cat pages/* | grep -c "class='caption'")" 12
+for zeros in "" --no-zeros; do
+  "$PROGRAM" --paper 1000x1000 --width 10 --grade medium --seed $seed $also $also $also $also $also \
+    $zeros --out pages > /dev/null
+done
+expect_equal "captions on both pages and their keys" "$(cat pages/* | grep -c "class='caption'")" 24
