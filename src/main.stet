@@ -125,6 +125,7 @@ fn run_sheet(options: Options, recipe: Recipe) -> u8 {
   }
 
   Console.print(printout(edition, options.answer))
+  if options.no_zeros { mention_kept_zeros([edition]) }
   0
 }
 
@@ -152,6 +153,7 @@ fn run_page(options: Options, paper: Paper, recipes: [Recipe]) -> u8 {
 
   for edition in editions { Console.print("{printout(edition, options.answer)}\n") }
   Console.print("Page: {paper.width} by {paper.height} mm, cells {layout.cell_mm} mm")
+  if options.no_zeros { mention_kept_zeros(editions) }
   0
 }
 
@@ -173,6 +175,15 @@ fn printout(edition: Edition, shows_answer: Bool) -> Text {
   }
 
   text.trim_end()
+}
+
+fn mention_kept_zeros(editions: [Edition]) {
+  for edition in editions {
+    if edition.puzzle == edition.puzzle.without_zeros() { continue }
+    Log.line(
+      "tents: {edition.recipe.label()} keeps each 0 that's needed to solve it at its grade. For a puzzle with no 0, try another number."
+    )
+  }
 }
 
 // The files are named for their recipe, so they never replace another puzzle's.

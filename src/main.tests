@@ -592,7 +592,8 @@ fn options_in(caption: Str) -> Text {
 }
 
 fn saved_files(run: CommandResult) -> List<Text> {
-  paths = run.stderr.lines().map(line => line.trim_prefix("saved ").replace("\"", ""))
+  lines = run.stderr.lines().filter(line => not line.contains(" keeps each 0 "))
+  paths = lines.map(line => line.trim_prefix("saved ").replace("\"", ""))
   paths.map(path => read_file(path) else panic("{path} wasn't saved"))
 }
 
@@ -836,4 +837,36 @@ test "--no-zeros saves the counts that it prints, and changes nothing else in an
 
 fn all_but_zeros(svg: Str) -> Text {
   svg.lines().filter(line => not line.ends_with(">0</text>")).join("\n")
+}
+
+fn kept_zeros_notice(label: Str) -> Text {
+  "tents: {label} keeps each 0 that's needed to solve it at its grade. For a puzzle with no 0, try another number.\n"
+}
+
+test "a puzzle that needs one of its two zeros keeps it, and says so" with scenarios {
+  stdout = """
+    6 by 6, medium, no. 13
+
+    T . . T T .
+    . . . . . T  2
+    . . . . . .  1
+    . . . . T .  1
+    T . T . . .
+    . . . . . T
+    2       0
+
+    """
+  with_tool(() => {
+    expect run_command("--width 6 --grade medium --seed 13 --no-zeros")
+      == CommandResult { stdout, stderr: kept_zeros_notice("6x6-medium-13") }
+  })
+}
+
+test "a page names just those of its puzzles that keep a 0" with scenarios {
+  puzzles = "--width 6 --grade easy --seed 15 --also 6x6-easy-42 --also 6x6-hard-3"
+  with_tool(() => {
+    result = run_command("--paper a4 {puzzles} --no-zeros")
+    expect result.exit_code == 0
+    expect result.stderr == kept_zeros_notice("6x6-easy-15") + kept_zeros_notice("6x6-hard-3")
+  })
 }
