@@ -74,6 +74,11 @@ claim before plain_text.draw(_, tents) {
   tents.is_empty() or any cli.read<Options>(_, _, _, _, _) returned options { options.answer }
 }
 
+// Zeros are left out only on request, and then for every puzzle of the run.
+claim before maker.make_to_print(_, no_zeros) {
+  any cli.read<Options>(_, _, _, _, _) returned options { no_zeros == options.no_zeros }
+}
+
 // Makes a campsite puzzle, in which every tree needs a tent.
 data Options {
   width: Side = 8,       // how many columns

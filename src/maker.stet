@@ -2,7 +2,10 @@
 import random { Rng }
 import ./planting { Camp }
 import ./puzzle { Puzzle, Site }
-import ./rules { has_at_most_one_arrangement, hidden_counts, is_answer, margins_fit }
+import ./rules {
+  has_at_most_one_arrangement, hidden_counts, is_answer, lacks_only_zeros, margins_fit,
+  shows_no_zero,
+}
 import ./solver { Reasoning, can_solve }
 
 // A large site rarely needs a second camp, but a tiny one may have no puzzle of a hard grade at
@@ -69,6 +72,30 @@ pub fn make(recipe: Recipe) -> Edition? {
 // The edition as it's printed. Zeros go only once it's made, so they can't change which camp it
 // has.
 pub fn make_to_print(recipe: Recipe, no_zeros: Bool) -> Edition? {
+  claim if not no_zeros { result == make(recipe) }
+  claim (result is none) == (make(recipe) is none)
+  claim if result is some(edition) and make(recipe) is some(made) {
+    edition.recipe == recipe
+      and edition.answer == made.answer
+      and lacks_only_zeros(edition.puzzle, made.puzzle)
+      and (if recipe.grade is :hard | :expert { edition.puzzle == made.puzzle })
+  }
+
+  // Whatever is left out, the key is the only answer, and an easier grade needs no more reasoning.
+  claim if result is some(edition) {
+    is_answer(edition.puzzle, edition.answer.tents())
+      and has_at_most_one_arrangement(edition.puzzle)
+      and (if recipe.grade is :easy | :medium { can_solve(edition.puzzle, :direct) })
+  }
+
+  // No 0 is shown if they can all go.
+  claim if no_zeros
+      and recipe.grade is :easy | :medium
+      and make(recipe) is some(made)
+      and can_solve(made.puzzle.without_zeros(), :direct) {
+    result is some(edition) and shows_no_zero(edition.puzzle)
+  }
+
   usual = try make(recipe)
   if not no_zeros { return usual }
   Edition { ..usual, puzzle: erase_zeros(usual.puzzle, recipe.grade) }
@@ -77,6 +104,8 @@ pub fn make_to_print(recipe: Recipe, no_zeros: Bool) -> Edition? {
 // Keeps each 0 that the grade's reasoning can't do without. A blank may stand for any number, so
 // erasing such a 0 would leave a camper stuck, or with a second answer.
 fn erase_zeros(usual: Puzzle, grade: Grade) -> Puzzle {
+  claim result == usual or can_solve(result, grade.reasoning)
+
   // These grades have no count left to spare.
   if grade.erasure == :all_it_can { return usual }
 

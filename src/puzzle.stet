@@ -1,4 +1,5 @@
 // A puzzle, and the geometry of its campsite.
+import ./rules { lacks_only_zeros, shows_no_zero }
 
 pub const min_side = 2
 
@@ -119,6 +120,8 @@ pub fn Puzzle.without_count(self, line: Line) -> Puzzle {
 }
 
 pub fn Puzzle.without_zeros(self) -> Puzzle {
+  claim lacks_only_zeros(result, self) and shows_no_zero(result)
+
   Puzzle {
     ..self,
     row_counts: blank_zeros(@row_counts),

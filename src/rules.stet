@@ -50,6 +50,23 @@ pub spec fn hidden_counts(puzzle: Puzzle) -> Int {
     + puzzle.column_counts.count(count => count is none)
 }
 
+pub spec fn shows_no_zero(puzzle: Puzzle) -> Bool {
+  not puzzle.row_counts.has(some(0)) and not puzzle.column_counts.has(some(0))
+}
+
+// Whether a puzzle is just the usual one, but for any counts of 0 that it hides.
+pub spec fn lacks_only_zeros(puzzle: Puzzle, usual: Puzzle) -> Bool {
+  puzzle.site == usual.site
+    and puzzle.trees == usual.trees
+    and hides_only_zeros(puzzle.row_counts, usual.row_counts)
+    and hides_only_zeros(puzzle.column_counts, usual.column_counts)
+}
+
+spec fn hides_only_zeros(counts: [Int?], usual: [Int?]) -> Bool {
+  counts.size == usual.size
+    and every at, count in counts { count == usual[at] or (count is none and usual[at] == 0) }
+}
+
 pub spec fn is_on(site: Site, cell: Cell) -> Bool {
   0 <= cell.row < site.height and 0 <= cell.column < site.width
 }
