@@ -32,6 +32,18 @@ A side has 2 to 50 cells, and any other width or height is refused. A site of up
 takes under a second, and a rare expert one about five. The largest, 50 by 50, takes from half a
 minute to a few minutes.
 
+## Without zeros
+    tmp/tents --width 6 --grade easy --seed 42 --no-zeros --out sheets
+
+`--no-zeros` hides the counts of 0, on top of those in the table, and adds `-no-zeros` to each file's
+name. The trees and the answer are the same with or without it. To reprint the same margins, give it
+again.
+
+**A 0 stays if the puzzle needs it,** to have one answer that its grade's reasoning can find. The
+command then says so, and you can try another number. At 8 by 8, about one easy puzzle in ten keeps a
+0, and four in ten of the others. A hard or expert puzzle shows only counts that it needs, so it keeps
+any 0 that it has.
+
 ## A whole page
     tmp/tents --paper a4 --width 6 --grade easy --also 8x8-hard --also 12x12-expert-3 \
       --name "Pine Hollow" --out sheets
@@ -48,7 +60,8 @@ The puzzles are set in order, like words, with the largest cell from 6 to 20 mm 
 If there's none, the command says so before it makes any.
 
 ## What's proved
-For every puzzle that's made, of any size, grade and seed, by the rules in src/rules.stet:
+For every puzzle that's made, of any size, grade and seed, with or without `--no-zeros`, by the rules
+in src/rules.stet:
 - In the key, tents and trees pair off one to one, side by side, and no two tents touch.
 - Every count that's shown is exact.
 - Every answer has its tents on the same cells as the key, however it pairs them with trees.
@@ -58,9 +71,13 @@ every call: when the search for a pairing fails, its reason is counted again by 
 program would stop if the reason were wrong.
 
 These are proved too, each as far as it says:
-- **Grades.** An easy puzzle hides no count, and a medium one at most half. The program's solver
-  finishes each puzzle with no more than its grade's reasoning, and can't finish a hard or expert
-  one with that of the grade below. That the solver reasons as the table says is only tested.
+- **Grades.** Without `--no-zeros`, an easy puzzle hides no count, and a medium one at most half.
+  With or without it, the program's solver finishes each puzzle with no more than its grade's
+  reasoning, and can't finish a hard or expert one with that of the grade below. That the solver
+  reasons as the table says is only tested.
+- **`--no-zeros`** goes for every puzzle of a run, and changes no tree, tent, pairing or count other
+  than 0. An easy or medium puzzle has no 0 left if the solver can finish it by direct reasoning without
+  any. That each 0 that stays is needed is only tested.
 - **The command** makes at most one puzzle in a run without `--paper`. With or without it, it passes
   only puzzles that it made to be drawn as text, as a sheet or page, and as a key. It passes the tents
   to be drawn as text only with `--answer`. What's drawn from them, and which file it goes in, is only
@@ -83,8 +100,11 @@ These are proved too, each as far as it says:
 - That the rules printed on a sheet are the ones that the proofs go by. src/printed_rules.tests solves
   small puzzles by just those words.
 - That each kind of reasoning deduces what the table says and no more, that medium hides as near to
-  half as it can, and that a hard or expert puzzle needs each count that it shows. The judge is a
-  second solver, src/camper.tests, which shares no code with the first.
+  half as it can, that a hard or expert puzzle needs each count that it shows, and that `--no-zeros`
+  keeps only a 0 that's needed. The judge is a second solver, src/camper.tests, which shares no code
+  with the first.
+- That with `--no-zeros` the printout, the sheet or page, and its key show the same counts, and that
+  the SVG differs from the usual in nothing but zeros.
 - That a sheet's number still makes its key. src/reprints.tests pins some 230 recipes, in all grades.
   slow/largest.sh, which is run by hand, pins one of 50 by 50 in each grade.
 - That the text and the SVG sheets draw the puzzle, its tents and its ropes in the right places, and
