@@ -60,39 +60,41 @@ The puzzles are set in order, like words, with the largest cell from 6 to 20 mm 
 If there's none, the command says so before it makes any.
 
 ## What's proved
-For every puzzle that's made, of any size, grade and seed, with or without `--no-zeros`, by the rules
-in src/rules.stet:
-- In the key, tents and trees pair off one to one, side by side, and no two tents touch.
-- Every count that's shown is exact.
-- Every answer has its tents on the same cells as the key, however it pairs them with trees.
+The proofs are about the puzzles and layouts that the program works out. The steps before and after
+are only tested: that it uses the size, grade, number and paper that you ask for, that the text and
+the SVG show what it worked out, and that each drawing goes in the right file.
+
+For every puzzle that's made, with or without `--no-zeros`, by the rules in src/rules.stet:
+- In its answer, tents and trees pair off one to one, side by side, and no two tents touch.
+- Every count that isn't hidden is exact.
+- There's only one arrangement of tents, however they're paired with trees.
 
 The last holds because no deduction ever rules out a real answer. One step in that is checked on
-every call: when the search for a pairing fails, its reason is counted again by proved code, and the
-program would stop if the reason were wrong.
+every call: when the solver finds no way to pair trees and tents, proved code checks its reason, and
+the program would stop if the reason were wrong.
 
-These are proved too, each as far as it says:
-- **Grades.** Without `--no-zeros`, an easy puzzle hides no count, and a medium one at most half.
-  With or without it, the program's solver finishes each puzzle with no more than its grade's
-  reasoning, and can't finish a hard or expert one with that of the grade below. That the solver
-  reasons as the table says is only tested.
-- **`--no-zeros`** goes for every puzzle of a run, and changes no tree, tent, pairing or count other
-  than 0. An easy or medium puzzle has no 0 left if the solver can finish it by direct reasoning without
-  any. That each 0 that stays is needed is only tested.
-- **The command** makes at most one puzzle in a run without `--paper`. With or without it, it passes
-  only puzzles that it made to be drawn as text, as a sheet or page, and as a key. It passes the tents
-  to be drawn as text only with `--answer`. What's drawn from them, and which file it goes in, is only
-  tested.
-- **The limit.** The command never starts making a puzzle with a side over 50, and touches no file or
-  folder until it has made a puzzle. That it takes sides of 2 to 50, and how it refuses others, is
-  only tested.
-- **A single sheet's layout** has room for the whole grid and its counts, and its size in millimeters
-  makes a cell 12 mm square. That the SVG follows the layout is only tested.
-- **A page's layout** gives each puzzle a block of the right size. The blocks are at least 8 mm apart
-  and 10 mm from each edge, and leave 20 mm more for the heading and for the rules. The cell is the
-  largest from 6 to 20 mm that fits, by src/page_rules.stet, and there's no layout only if none does.
-  That the bands are centered, and that the SVG follows the layout, is only tested.
-- **A page is all or nothing.** No puzzle is started until a layout is found, and no page is saved if
-  one of its puzzles isn't found. The messages, and that nothing is printed, are only tested.
+These are proved too:
+- **Grades.** The program's solver finishes each puzzle with no more than its grade's reasoning, and
+  can't finish a hard or expert one with that of the grade below. Without `--no-zeros`, an easy puzzle
+  hides no count, and a medium one at most half. That the solver reasons as the table says, and that
+  medium, hard and expert hide as many counts as it says, is only tested.
+- **`--no-zeros`** applies to every puzzle of a run, and changes no tree, tent, pairing or count other
+  than 0. An easy or medium puzzle loses all its zeros if the solver can finish it at its grade without
+  them. That each 0 that stays is needed is only tested.
+- **Sheets and keys.** Without `--paper`, a run makes at most one puzzle, so its printout, sheet and
+  key are drawn from the same one. A page and its key are drawn only from puzzles made in that run.
+  That they have the same ones, in the same order, is only tested.
+- **The printout** is drawn without the tents, unless you give `--answer`.
+- **The limit.** The command never starts making a puzzle with a side over 50. That it takes sides of
+  2 to 50, and how it refuses others, is only tested.
+- **A single sheet's layout** has room for the whole grid and its counts, with cells 12 mm square.
+- **A page's layout** has room for each puzzle with its counts and caption. Puzzles are at least 8 mm
+  apart and 10 mm from each edge, and leave 20 mm more for the heading and for the rules. The cell is
+  the largest from 6 to 20 mm at which they fit in the order given, and there's no layout only if none
+  does. No puzzle is started until a layout is found. That they're centered is only tested.
+- **If a puzzle isn't found,** no file or folder is touched, even if the page's other puzzles were
+  found. The messages, and that nothing is printed, are only tested. A save that fails is another
+  matter: the key is saved first, so it may be left without its sheet or page.
 
 ## What's only tested
 - That a puzzle is found at all, that it has any trees, and that a large site has about one tent to
