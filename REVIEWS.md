@@ -40,3 +40,49 @@ README.md or NOTES.md allows each of these, so I don't count them as bugs.
 4. **A single sheet can be wider than the paper, with no warning.** `--width 16 --out sheets` is 220 mm
    wide, and A4 is 210. `--paper` avoids this.
 5. **A rare number gives a thin puzzle.** 3 by 12, easy, no. 4542 has 4 trees, where planting aims at 8.
+
+## 2027-01-08, at 40ded02: a second look, and no bug found
+
+### What I tried
+I read the code, and ran the built program where the review above didn't.
+- **Rare numbers,** since planting has no limit on its tries. 200,000 numbers at 8 by 8, hard, 5,000
+  easy ones at each size up to 8 by 8, and 84,000 hard and expert ones on sites of up to 20 cells. None
+  hung, failed or lacked trees, and the 200,000 were all different puzzles.
+- **The slowest numbers.** 4,480 easy and expert puzzles from 2 by 50 to 30 by 37 took at most 32 s.
+  Of 1,000 expert ones at 20 by 20, 842 took under a second, and the worst 8.5 s (no. 548). 24 expert
+  ones at 50 by 50 took from 40 s to 5 min 39 s (no. 24). Both are a little past what README.md suggests.
+- **Reprints.** I built four earlier versions, back to the first finished one (c20f49a). 600 recipes
+  printed the same puzzle and answer in all of them. Their SVG is the same, byte for byte, as at c948f6e
+  and 2c3a778, and that of 197 pages as at 2c3a778.
+- **Grades on larger sites.** 800 puzzles of 8 by 8 to 20 by 20 (12 by 12 for expert), or narrow and up
+  to 50 long, about half with `--no-zeros`. A throwaway solver reached each key with the grade's
+  reasoning and not with less, and found no count left that should have been hidden.
+- **Printing.** Pages on four papers, and sheets, printed to PDF from Chromium. A page's key and 24 names
+  drawn by librsvg as well. Each name was in the SVG as typed.
+- **Files and options.** 32 odd `--out` paths, 27 odd spellings of options, and a kill or Ctrl-C at each
+  of five points in a save. No page or key was cut short, and the next run cleared what was left over.
+- **Random numbers.** 8,000 pages of six puzzles with no number given.
+
+Still not tried: a real printer, software that reads only SVG 1.1, or Chinese, Hindi and Thai fonts.
+
+### For the owner to decide
+The five above stand. I don't count these as bugs either, since the program does as NOTES.md says.
+1. **A browser shrinks a page unless its margins are set to none.** With its usual margins, Chromium
+   prints A4 and Letter at 91% and A5 at 87%, where a 6 mm cell would be 5.2 mm. It adds a blank second
+   sheet to `--paper 297x210`. Nor does it take the paper's size from the file. With the right paper and
+   no margins, all four came out on one sheet at full size. README.md says only "ready to print".
+2. **A single sheet can be too tall for the paper,** and NOTES.md warns only of its width.
+   `--width 8 --height 20 --out sheets` is 300 mm high, and A4 is 297. With its usual margins, Chromium
+   takes two sheets from 19 rows on A4, and from 17 on Letter.
+3. **A single sheet doesn't say what a blank in the margin means,** though a page does. On an easy sheet
+   with `--no-zeros`, every blank is a 0. A camper who learns that will go wrong on a medium one.
+4. **A page can show the same tiny puzzle twice, under two numbers.** Try
+   `--paper a4 --width 4 --grade easy --seed 424219 --also 4x4-easy-516937`. Of 2,000 pages of six random
+   easy puzzles, 14 had a repeat at 4 by 4, and none at 5 by 5. At 3 by 3, expert, 2,000 numbers gave
+   only four puzzles.
+5. **A bad `--out` is noticed only after the work.** With a file in the folder's path,
+   `--width 50 --grade easy` ran for 40 s and then exited with 3, without printing the puzzle or its number.
+6. **One uncommon character reshapes a whole name.** In Chromium, `Hawaiʻi Volcanoes` is about a quarter
+   wider than its letters should be, and `WILLOW MEADOW™` a quarter narrower. Both can be read. Rarer
+   still, a name that's just U+200B is taken and shows nothing, and librsvg breaks a name at U+2028 and
+   cuts off part of its second line.
