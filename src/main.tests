@@ -870,3 +870,26 @@ test "a page names just those of its puzzles that keep a 0" with scenarios {
     expect result.stderr == kept_zeros_notice("6x6-easy-15") + kept_zeros_notice("6x6-hard-3")
   })
 }
+
+test "a sheet with blanks in its margins says what they mean" with scenarios {
+  stdout = """
+    6 by 6, medium, no. 4
+
+    . T . . . T
+    . . . . . .  1
+    . . . T . .
+    T . . . T .
+    T . . . . .
+    . . . T . .
+    1   1 0 3 0
+
+    """
+  file = "sheets/tents-6x6-medium-4"
+  with_tool(() => {
+    write_file("{file}.svg", "an older sheet\n")
+    expect run_command("--width 6 --grade medium --seed 4 --out sheets")
+      == CommandResult { stdout, stderr: "saved {file}-key.svg\nsaved {file}.svg\n" }
+    svg = read_file("{file}.svg") else panic("no sheet")
+    expect svg.count(">A line with no number may hold any number of tents.<") == 1
+  })
+}
