@@ -47,8 +47,11 @@ fn is_finished(rules: [Rule], puzzle: Puzzle, tents: [Cell]) -> Bool {
   if rules.has(:no_spares) and tents.size > puzzle.trees.size { return false }
   if rules.has(:own_tent) and not have_own_tents(puzzle.trees, tents) { return false }
   not rules.has(:counts) or puzzle.site.lines().all(line => {
-    count = puzzle.count(line) else return true
-    count == tents.count(tent => line.has(tent))
+    pitched = tents.count(tent => line.has(tent))
+
+    // A camper who isn't told what a blank means may read it as 0.
+    count = puzzle.count(line) else return rules.has(:no_count) or pitched == 0
+    count == pitched
   })
 }
 

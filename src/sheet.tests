@@ -87,6 +87,13 @@ test "every picture and count has a whole cell's room on the page" {
   }
 }
 
+test "a sheet leaves 6.8 mm under its last line" {
+  for svg in both_sheets() {
+    height = page_size(svg).1
+    expect elements(svg, "<text").all(words => height - number(attribute(words, "y")) >= 34)
+  }
+}
+
 test "every picture that a sheet places is in its artwork" {
   for svg in both_sheets() {
     for element in elements(svg, "<use") {
