@@ -52,7 +52,9 @@ A page and its key are sheets too.
 - A hard or expert puzzle may show no counts at all, if its trees alone decide it.
 - The key shows the same counts as its puzzle. Where tents can be paired in two ways, it shows one.
 - Without `--paper`, a sheet doesn't shrink. A cell prints 12 mm wide, so from 16 columns a sheet is
-  wider than A4 or Letter.
+  wider than A4 or Letter. It's taller than Letter from 18 rows, and than A4 from 20.
+- The rules on a sheet or a page end by saying that a line with no number may hold any number of tents,
+  even if no count is hidden.
 
 ### With `--no-zeros`
 - Every 0 is left out, as a hidden count is, if the grade's reasoning can still finish the puzzle. So an
@@ -66,7 +68,6 @@ A page and its key are sheets too.
 ### A page
 - A page is exactly the paper's size. Inside its 10 mm margin, the top 20 mm hold the title and any
   name, and the bottom 20 mm the rules, or on a key its notes. No type is under 2.5 mm.
-- A page's rules also say that a line with no number may hold any number of tents.
 - A puzzle's block is one cell wider than its grid, but at least 60 mm, and one cell and 8 mm higher.
   Its caption is centered in it, and so is its grid with the counts.
 - Blocks are set in order, like words, in bands that are as high as their tallest block. Blocks are

@@ -22,14 +22,12 @@ const caption_char_width = 58
 const widest_char_width = 120
 const column_width = 55
 
-const rules: List<Text> = sheet.rules + ["A line with no number may hold any number of tents."]
-
 // What's drawn in a block.
 type Figure { recipe: Recipe, puzzle: Puzzle, pitches: List<Pitch> = [] }
 
 // This isn't given the answers, so the page can't give them away.
 pub fn draw_puzzles(layout: PageLayout, name: Name?, puzzles: [(Recipe, Puzzle)]) -> Text {
-  draw(layout, name, sheet.title, rules, puzzles.map(((recipe, puzzle)) => Figure {
+  draw(layout, name, sheet.title, sheet.rules, puzzles.map(((recipe, puzzle)) => Figure {
     recipe,
     puzzle,
   }))

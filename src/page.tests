@@ -89,7 +89,7 @@ test "each grid has the page's size of cell, and is centered in its block below 
 test "a key is headed as one, and has its notes in place of the rules" {
   [svg, key] = both_pages(Paper { width: 210, height: 297 }, family_mix(1))
   expect words_of(svg, "title") == ["A Tent for Every Tree"]
-  expect words_of(svg, "note") == rules
+  expect words_of(svg, "note") == sheet.rules
   expect words_of(key, "title") == ["Key to A Tent for Every Tree"]
   expect words_of(key, "note").join(" ").replace("&#39;", "'") == sheet.key_notes.join(" ")
 }

@@ -79,11 +79,11 @@ test "the rules on a sheet allow its key, and nothing else" (
   expect allowed(rules, puzzle, free, []) == [Set.of(edition.answer.tents())]
 }
 
-test "a page states a sheet's rules once, and what a line with no number may hold" {
+test "a sheet and a page both state each rule once, and end with what a blank means" {
   recipe = Recipe { site: Site { width: 5, height: 5 }, grade: :hard, seed: 1 }
   puzzle = maker.make(recipe)?.puzzle else panic("no puzzle was made")
   layout = page_layout.arrange(Paper { width: 210, height: 297 }, [recipe.site])
     else panic("it doesn't fit")
-  expect stated_rules(page.draw_puzzles(layout, none, [(recipe, puzzle)]))
-    == stated_rules(sheet.draw_puzzle(recipe, puzzle)) + [Rule.no_count]
+  expect stated_rules(page.draw_puzzles(layout, none, [(recipe, puzzle)])) == Rule.all
+  expect stated_rules(sheet.draw_puzzle(recipe, puzzle)) == Rule.all
 }

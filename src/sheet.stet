@@ -13,7 +13,7 @@ const cell_size = 60
 // The margin holds the counts, on the right and at the bottom.
 const margin = 70
 const header_height = 130
-const footer_height = 170
+const footer_height = 195
 
 // A narrow site still needs this much width for the words.
 const min_page_width = 600
@@ -29,6 +29,7 @@ pub const rules: List<Text> = [
   "Give each tree its own tent, directly beside it, above it or below it.",
   "Pitch no other tents. Tents never touch each other, even at a corner.",
   "Each number in the margin counts the tents in its row or column.",
+  "A line with no number may hold any number of tents.",
 ]
 
 pub const key_notes: List<Text> = [
