@@ -893,3 +893,49 @@ test "a sheet with blanks in its margins says what they mean" with scenarios {
     expect svg.count(">A line with no number may hold any number of tents.<") == 1
   })
 }
+
+const first_hard_puzzle = """
+  8 by 8, hard, no. 1
+
+  . . . . . . . T
+  . T . . T . . .  3
+  T . . T . . . .
+  . . . . . . . T
+  T . . T . . . .  1
+  T . . . . T T .  2
+  . . T . . . . T
+  . . . . . . . .
+  1       0
+
+  """
+
+const page_file = "sheets/tents-page-210x297-8x8-hard-1.svg"
+const page_key_file = "sheets/tents-page-210x297-8x8-hard-1-key.svg"
+
+fn page_for(name: Str) -> Text { "--paper a4 --seed 1 --name {name} --out sheets" }
+
+fn page_saved() -> CommandResult {
+  CommandResult {
+    stdout: "{first_hard_puzzle}\nPage: 210 by 297 mm, cells 20 mm\n",
+    stderr: "saved {page_key_file}\nsaved {page_file}\n",
+  }
+}
+
+fn page_refused(file: Str) -> CommandResult {
+  CommandResult {
+    exit_code: 3,
+    stderr: "tents: {file} already exists, and isn't what this run would save. Remove it, or use another folder.\n",
+  }
+}
+
+test "one campground's page doesn't replace another's, but a command can be repeated"
+    with scenarios {
+  with_tool(() => {
+    expect run_command(page_for("North")) == page_saved()
+    north = saved_files(page_saved())
+    expect run_command(page_for("South")) == page_refused(page_key_file)
+    expect saved_files(page_saved()) == north
+    expect run_command(page_for("North")) == page_saved()
+    expect saved_files(page_saved()) == north
+  })
+}
