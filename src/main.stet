@@ -203,6 +203,9 @@ fn save_sheets(folder: Path, edition: Edition, suffix: Str) {
 }
 
 fn save_pages(folder: Path, layout: PageLayout, name: Name?, editions: [Edition], suffix: Str) {
+  // Nothing that's already there is changed, even if another run has only just saved it.
+  claim never uses files except [files.read, io.make_folders, io.save_new]
+
   labels = editions.map(edition => edition.recipe.label())
   file = "tents-page-{layout.paper}-{labels.join("+")}{suffix}"
   puzzles = editions.map(edition => (edition.recipe, edition.puzzle))

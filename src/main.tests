@@ -939,3 +939,44 @@ test "one campground's page doesn't replace another's, but a command can be repe
     expect saved_files(page_saved()) == north
   })
 }
+
+// What may have a file's name before a run. test/paths.sh tries links and pipes.
+type Occupant = nothing | same | one_byte_off | cut_short | longer | empty | folder
+
+fn occupy(file: Str, svg: Str, occupant: Occupant) {
+  match occupant {
+    :nothing => {}
+    :same => write_file(file, svg)
+    :one_byte_off => write_file(file, svg.replace("North", "Forth"))
+    :cut_short => write_file(file, svg.trim_end())
+    :longer => write_file(file, "{svg}\n")
+    :empty => write_file(file, "")
+    :folder => write_file("{file}/notes", "")
+  }
+}
+
+fn all_files() -> Map<Text, List<u8>> { scenarios.main_host().edit_disk(disk => disk.files) }
+
+test "a page is saved just if both names are free or hold the same, and else nothing changes"
+    with scenarios {
+  (at_key, at_page) = (each(Occupant.all), each(Occupant.all))
+  with_tool(() => {
+    [key, svg] = saved_files(run_command("--paper a4 --seed 1 --name North --out elsewhere"))
+      else panic("no page")
+    occupy(page_key_file, key, at_key)
+    occupy(page_file, svg, at_page)
+    files_before = all_files()
+    result = run_command(page_for("North"))
+    if at_key is not (:nothing | :same) {
+      expect result == page_refused(page_key_file) and all_files() == files_before
+    } else if at_page is not (:nothing | :same) {
+      expect result == page_refused(page_file) and all_files() == files_before
+    } else {
+      expect result == page_saved() and saved_files(result) == [key, svg]
+    }
+  })
+}
+
+test "two runs that save a page at once end as if they took turns" with scenarios {
+  with_tool(() => scenarios.check_concurrent(page_for("North"), page_for(each("North", "South"))))
+}
