@@ -30,6 +30,7 @@ A page and its key are sheets too.
 15. With `--no-zeros`, the trees, the tents, the ropes and every count other than 0 are just as they
     are without it.
 16. In one run, the printout, the sheet or page, and its key all show the same counts.
+17. Saving a page never changes a page or key that's already there.
 
 ## Other rules
 - `--out` makes its folder, and saves `tents-8x8-hard-7-key.svg` and then `tents-8x8-hard-7.svg`, named
@@ -76,6 +77,11 @@ A page and its key are sheets too.
 - A cell size may fit where a smaller one doesn't, since the bands break in other places.
 - With `--paper`, `--out` saves only `tents-page-210x297-8x8-hard-7+6x5-easy-42-key.svg` and then the
   same without `-key`, named for the paper and every puzzle.
+- If either name is taken by anything but a file with exactly what the run would save there, neither is
+  saved, nothing is printed, and the command exits with 3. The message names the key if both are taken.
+  A link takes a name wherever it leads.
+- A file that's already the same is left alone, and is still reported as saved. If the other is missing,
+  it's saved.
 - Each puzzle is printed as in a run of its own, with one blank line after it. The last line is like
   `Page: 210 by 297 mm, cells 9 mm`.
 - If no cell size fits, the command exits with 2 before it makes any puzzle. If a puzzle isn't found,

@@ -48,7 +48,9 @@ any 0 that it has.
     tmp/tents --paper a4 --width 6 --grade easy --also 8x8-hard --also 12x12-expert-3 \
       --name "Pine Hollow" --out sheets
 
-This saves a page that's ready to print, and its key, in place of the single sheets.
+This saves a page that's ready to print, and its key, in place of the single sheets. Unlike them, it
+never replaces a file. If either file's name is taken by something else, such as the same puzzles for
+another campground, nothing is saved. Remove that file, or use another folder.
 
 | Option | Value |
 |-|-|

@@ -8,6 +8,7 @@ import ./paper { Paper }
 import ./plain_text
 import ./puzzle { Side, Site, max_side, min_side }
 import ./request { Request }
+import ./saving
 import ./sheet
 
 // Only what `make_to_print` returned is passed on to be drawn. Where each drawing goes is only
@@ -207,11 +208,21 @@ fn save_pages(folder: Path, layout: PageLayout, name: Name?, editions: [Edition]
   claim never uses files except [files.read, io.make_folders, io.save_new]
 
   labels = editions.map(edition => edition.recipe.label())
-  file = "tents-page-{layout.paper}-{labels.join("+")}{suffix}"
+  stem = "tents-page-{layout.paper}-{labels.join("+")}{suffix}"
   puzzles = editions.map(edition => (edition.recipe, edition.puzzle))
+  files: List<(Path, Text)> = [
+    ("{folder}/{stem}-key.svg", page.draw_key(layout, name, editions)),
+    ("{folder}/{stem}.svg", page.draw_puzzles(layout, name, puzzles)),
+  ]
+
   io.make_folders(folder)
-  save_sheet("{folder}/{file}-key.svg", page.draw_key(layout, name, editions))
-  save_sheet("{folder}/{file}.svg", page.draw_puzzles(layout, name, puzzles))
+
+  // Another campground's page may have the same file names. If either is taken, neither is saved.
+  for (file, svg) in files { saving.check_not_taken(file, svg) }
+  for (file, svg) in files {
+    saving.save_unless_taken(file, svg)
+    Log.line("saved {file}")
+  }
 }
 
 fn save_sheet(file: Path, svg: Str) {

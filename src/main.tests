@@ -924,7 +924,7 @@ fn page_saved() -> CommandResult {
 fn page_refused(file: Str) -> CommandResult {
   CommandResult {
     exit_code: 3,
-    stderr: "tents: {file} already exists, and isn't what this run would save. Remove it, or use another folder.\n",
+    stderr: "tents: \"{file}\" already exists, and isn't what this run would save. Remove it, or use another folder.\n",
   }
 }
 

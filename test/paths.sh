@@ -25,7 +25,7 @@ for file in $page.svg $page-key.svg; do
     mkdir taken
     $occupy taken/$file
     expect_refused \
-      "taken/$file already exists, and isn't what this run would save. Remove it, or use another folder." \
+      "\"taken/$file\" already exists, and isn't what this run would save. Remove it, or use another folder." \
       --paper a4 --seed 1 --out taken
     [ "$(ls -A taken)" = $file ] || { echo "$occupy: something was saved"; exit 1; }
     rm -r taken
