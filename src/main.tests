@@ -980,3 +980,13 @@ test "a page is saved just if both names are free or hold the same, and else not
 test "two runs that save a page at once end as if they took turns" with scenarios {
   with_tool(() => scenarios.check_concurrent(page_for("North"), page_for(each("North", "South"))))
 }
+
+test "plain --no-zeros picks a puzzle that has no 0" with scenarios {
+  with_tool(() => {
+    for _ in 0..20 {
+      result = run_command("--no-zeros")
+      expect result.exit_code == 0 and result.stderr == ""
+      expect not result.stdout.lines()[1..].any(line => line.words().has("0"))
+    }
+  })
+}
