@@ -990,3 +990,73 @@ test "plain --no-zeros picks a puzzle that has no 0" with scenarios {
     }
   })
 }
+
+// Runs a command that has to draw just these random numbers.
+fn run_drawing(seeds: [Int], arguments: Str) -> CommandResult {
+  drawn_before = Random.below.calls.size
+  for seed in seeds { Random.below.answer_next(seed) }
+  result = run_command(arguments)
+  expect Random.below.calls.size - drawn_before == seeds.size
+  result
+}
+
+// At 6 by 6, medium, each of these keeps a 0, and no. 4 doesn't.
+const seeds_with_zero = [2, 3, 6, 8, 9, 13, 15, 18, 25, 31, 35, 39, 40, 44, 46, 49, 55, 56, 57, 59]
+
+test "--no-zeros acts as if given the first of 20 numbers that keeps no 0, or else the last"
+    with scenarios {
+  misses = each(0, 1, 2, 19, 20)
+  seeds = (seeds_with_zero[..misses] + [4]).first_items(20)
+  used = seeds[seeds.size - 1]
+  (puzzles, before_number) = each(
+    ("--width 6 --grade medium", " --seed "),
+    ("--paper a4 --width 6 --grade medium", " --seed "),
+    ("--paper a4 --seed 3 --also 6x6-medium", "-"),
+  )
+
+  arguments = "--no-zeros --answer --out sheets {puzzles}"
+  with_tool(() => {
+    count_before = file_and_folder_count()
+    result = run_drawing(seeds, arguments)
+    files = saved_files(result)
+    expect result.stderr.count(" keeps each 0 ") == if misses == 20 { 1 } else { 0 }
+    expect run_drawing([], "{arguments}{before_number}{used}") == result
+    expect saved_files(result) == files and file_and_folder_count() == count_before + 3
+  })
+}
+
+test "each puzzle on a page has 20 tries of its own" with scenarios {
+  first = "--paper a4 --no-zeros --width 6 --grade medium"
+  with_tool(() => {
+    seeds = seeds_with_zero[..19] + [4] + seeds_with_zero[..19] + [5]
+    expect run_drawing(seeds, "{first} --also 6x6-medium")
+      == run_command("{first} --seed 4 --also 6x6-medium-5")
+  })
+}
+
+test "no second number is tried without --no-zeros, or after one that gives no puzzle"
+    with scenarios {
+  with_tool(() => {
+    expect run_drawing([7], "--width 6 --height 5") == CommandResult { stdout: sample_puzzle }
+    expect run_drawing([7], "--width 2 --no-zeros").exit_code == 1
+  })
+}
+
+test "a number that's given is never changed, though it keeps a 0" with scenarios {
+  stdout = """
+    6 by 6, medium, no. 2
+
+    T . . . . .
+    . . . T T T
+    . T . . . .  2
+    . T . . . .  0
+    . . . . . .  2
+    . . T . . T
+    1 1       2
+
+    """
+  with_tool(() => {
+    expect run_drawing([], "--width 6 --grade medium --seed 2 --no-zeros")
+      == CommandResult { stdout, stderr: kept_zeros_notice("6x6-medium-2") }
+  })
+}
