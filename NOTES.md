@@ -1,11 +1,7 @@
 # Notes
 
 ## Open questions
-- What should `--no-zeros` do with a 0 that the puzzle needs? The ticket leaves out every 0, but then
-  6 by 6, medium, no. 2 has more than one answer (rules 4 and 9), and 6 by 6, easy, no. 15 can't be
-  finished by easy reasoning (rule 5). So such a 0 stays, and the command says so. Of 300 puzzles of
-  8 by 8 in each grade, 30 easy, 140 medium, 127 hard and 109 expert ones keep a 0. To be rid of those,
-  the option would have to show other counts, make another puzzle, or refuse that number.
+None.
 
 ## Rules that must always hold
 A page and its key are sheets too.
@@ -31,6 +27,7 @@ A page and its key are sheets too.
     are without it.
 16. In one run, the printout, the sheet or page, and its key all show the same counts.
 17. Saving a page never changes a page or key that's already there.
+18. A number that I give is never changed.
 
 ## Other rules
 - `--out` makes its folder, and saves `tents-8x8-hard-7-key.svg` and then `tents-8x8-hard-7.svg`, named
@@ -63,7 +60,9 @@ A page and its key are sheets too.
 - Otherwise each 0 is tried in turn, rows from the top and then columns from the left, and stays only
   if that reasoning can't do without it. A hard or expert puzzle needs every count that it shows, so it
   doesn't change.
-- Each puzzle that keeps a 0 is named in a line on standard error. The exit code is still 0.
+- Each puzzle that's given no number has its own 20 random ones to try. Nothing shows of those that are
+  passed over. If one gives no puzzle, the command exits with 1, and tries no more.
+- Each printed puzzle that keeps a 0 is named in a line on standard error. The exit code is still 0.
 - Each file's name gains `-no-zeros`, once, just before `-key.svg` or `.svg`, even if no 0 was left out.
 
 ### A page

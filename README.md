@@ -36,13 +36,17 @@ minute to a few minutes.
     tmp/tents --width 6 --grade easy --seed 42 --no-zeros --out sheets
 
 `--no-zeros` hides the counts of 0, on top of those in the table, and adds `-no-zeros` to each file's
-name. The trees and the answer are the same with or without it. To reprint the same margins, give it
+name. A number's trees and answer are the same with or without it. To reprint the same margins, give it
 again.
 
 **A 0 stays if the puzzle needs it,** to have one answer that its grade's reasoning can find. The
 command then says so, and you can try another number. At 8 by 8, about one easy puzzle in ten keeps a
 0, and four in ten of the others. A hard or expert puzzle shows only counts that it needs, so it keeps
 any 0 that it has.
+
+Where you give no number, the command tries up to 20 random ones, and uses the first whose puzzle keeps
+no 0, or else the last. **This can take longer,** up to 20 times as long. A number that you give is
+never changed.
 
 ## A whole page
     tmp/tents --paper a4 --width 6 --grade easy --also 8x8-hard --also 12x12-expert-3 \

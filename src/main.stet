@@ -11,26 +11,26 @@ import ./request { Request }
 import ./saving
 import ./sheet
 
-// Only what `make_to_print` returned is passed on to be drawn. Where each drawing goes is only
-// tested.
+// Only what `fulfill` returned is drawn, and never a puzzle that it passed over. Where each drawing
+// goes is only tested.
 claim before sheet.draw_puzzle(recipe, puzzle) {
-  any maker.make_to_print(asked, _) returned made {
-    made is some(edition) and recipe == asked and puzzle == edition.puzzle
+  any Request.fulfill returned made {
+    made is some(edition) and recipe == edition.recipe and puzzle == edition.puzzle
   }
 }
 
-claim before sheet.draw_key(edition) { maker.make_to_print returned some(edition) }
+claim before sheet.draw_key(edition) { Request.fulfill returned some(edition) }
 
 claim before page.draw_puzzles(_, _, puzzles) {
   every shown in puzzles {
-    any maker.make_to_print(asked, _) returned made {
-      made is some(edition) and shown == (asked, edition.puzzle)
+    any Request.fulfill returned made {
+      made is some(edition) and shown == (edition.recipe, edition.puzzle)
     }
   }
 }
 
 claim before page.draw_key(_, _, editions) {
-  every edition in editions { maker.make_to_print returned some(edition) }
+  every edition in editions { Request.fulfill returned some(edition) }
 }
 
 // A page is drawn by the layout that was found for its puzzles, in their order.
@@ -41,18 +41,24 @@ claim before save_pages(_, layout, _, editions, _) {
 }
 
 claim before plain_text.draw(puzzle, tents) {
-  any maker.make_to_print(_, _) returned made {
+  any Request.fulfill returned made {
     made is some(edition)
       and puzzle == edition.puzzle
       and (tents.is_empty() or tents == edition.answer.tents())
   }
 }
 
-// Without --paper, a run makes one puzzle, so its sheet, its key and its printout all belong
+// Without --paper, a run settles on one puzzle, so its sheet, its key and its printout all belong
 // together. With it, no work starts until the puzzles are known to fit.
-claim before maker.make(_) {
+claim never uses maker.make except [Request.fulfill]
+
+claim before Request.fulfill {
   any cli.read<Options>(_, _, _, _, _) returned options {
-    if options.paper is none { not maker.make called } else { page_layout.arrange returned some(_) }
+    if options.paper is none {
+      not Request.fulfill called
+    } else {
+      page_layout.arrange returned some(_)
+    }
   }
 }
 
@@ -60,12 +66,12 @@ claim before maker.make(_) {
 claim before maker.make(recipe) { recipe.site.width <= 50 and recipe.site.height <= 50 }
 
 // A run that makes no puzzle leaves no folder or file behind.
-claim before save_sheets(_, edition, _) { maker.make_to_print returned some(edition) }
+claim before save_sheets(_, edition, _) { Request.fulfill returned some(edition) }
 claim never uses files except [save_sheets, save_pages]
 
 // Nor does a page that lacks one of its puzzles.
 claim before save_pages {
-  maker.make returned some(_) and maker.make never returned none
+  Request.fulfill returned some(_) and Request.fulfill never returned none
 }
 
 claim before maker.make(_) { save_pages never called }
@@ -114,14 +120,14 @@ fn main() -> u8 {
     seed: options.seed,
   }
 
-  paper = options.paper else return run_sheet(options, first.pick_recipe())
-  run_page(options, paper, ([first] + options.also).map(request => request.pick_recipe()))
+  paper = options.paper else return run_sheet(options, first)
+  run_page(options, paper, [first] + options.also)
 }
 
-fn run_sheet(options: Options, recipe: Recipe) -> u8 {
-  edition = maker.make_to_print(recipe, options.no_zeros) else return io.report(
+fn run_sheet(options: Options, request: Request) -> u8 {
+  edition = request.fulfill(options.no_zeros) else return io.report(
     1,
-    "tents: found no {recipe.grade.name} puzzle on so small a site. Try a larger one, or an easier grade.",
+    "tents: found no {request.grade.name} puzzle on so small a site. Try a larger one, or an easier grade.",
   )
 
   if options.out is some(folder) {
@@ -135,17 +141,17 @@ fn run_sheet(options: Options, recipe: Recipe) -> u8 {
   0
 }
 
-fn run_page(options: Options, paper: Paper, recipes: [Recipe]) -> u8 {
-  layout = page_layout.arrange(paper, recipes.map(recipe => recipe.site)) else return io.report(
+fn run_page(options: Options, paper: Paper, requests: [Request]) -> u8 {
+  layout = page_layout.arrange(paper, requests.map(request => request.site)) else return io.report(
     2,
     "tents: the puzzles won't fit the paper, even with cells of {min_cell_mm} mm. Try larger paper, or fewer or smaller puzzles.",
   )
 
   var editions = List<Edition>()
-  for recipe in recipes {
-    edition = maker.make_to_print(recipe, options.no_zeros) else return io.report(
+  for request in requests {
+    edition = request.fulfill(options.no_zeros) else return io.report(
       1,
-      "tents: found no {recipe.grade.name} puzzle on a site of {recipe.site.width} by {recipe.site.height}. Try a larger one, or an easier grade.",
+      "tents: found no {request.grade.name} puzzle on a site of {request.site.width} by {request.site.height}. Try a larger one, or an easier grade.",
     )
 
     editions.push(edition)
@@ -185,7 +191,7 @@ fn printout(edition: Edition, shows_answer: Bool) -> Text {
 
 fn mention_kept_zeros(editions: [Edition]) {
   for edition in editions {
-    if edition.puzzle == edition.puzzle.without_zeros() { continue }
+    if not edition.puzzle.shows_zero() { continue }
     Log.line(
       "tents: {edition.recipe.label()} keeps each 0 that's needed to solve it at its grade. For a puzzle with no 0, try another number."
     )

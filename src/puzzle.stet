@@ -119,6 +119,8 @@ pub fn Puzzle.without_count(self, line: Line) -> Puzzle {
   erased
 }
 
+pub fn Puzzle.shows_zero(self) -> Bool { (@row_counts + @column_counts).has(some(0)) }
+
 pub fn Puzzle.without_zeros(self) -> Puzzle {
   claim lacks_only_zeros(result, self) and shows_no_zero(result)
 

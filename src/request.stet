@@ -1,13 +1,48 @@
 // A puzzle as it's asked for, which may leave its number to chance.
-import ./maker { Grade, Recipe }
+import ./maker { Edition, Grade, Recipe }
 import ./puzzle { Side, Site }
+import ./rules { shows_no_zero }
 
 // A seed that the program picks is short enough to copy from a printed sheet.
 const fresh_seed_count = 1_000_000
 
+// On a narrow site nearly every puzzle needs a 0, so the search for one that doesn't has to end.
+const max_seed_tries = 20
+
 pub data Request { site: Site, grade: Grade, seed: u64? }
 
-pub fn Request.pick_recipe(self) -> Recipe {
+// Makes the puzzle to print. Returns none as soon as a number gives no puzzle.
+pub fn Request.fulfill(self, no_zeros: Bool) -> Edition? {
+  claim last maker.make_to_print returned made and made == result
+  claim if result is some(edition) {
+    result == maker.make_to_print(edition.recipe, no_zeros)
+      and edition.recipe.site == @site
+      and edition.recipe.grade == @grade
+      and (@seed is none or @seed == edition.recipe.seed)
+  }
+
+  // A number is passed over only for a 0.
+  claim before maker.make_to_print {
+    every maker.make_to_print returned made {
+      made is some(edition) and not shows_no_zero(edition.puzzle)
+    }
+  }
+
+  // The limit is written out, to check max_seed_tries.
+  claim maker.make.calls.size <= if no_zeros and @seed is none { 20 } else { 1 }
+  claim if no_zeros and @seed is none and result is some(edition) {
+    shows_no_zero(edition.puzzle) or maker.make.calls.size == 20
+  }
+
+  var tries_left = if no_zeros and @seed is none { max_seed_tries } else { 1 }
+  loop {
+    edition = try maker.make_to_print(@pick_recipe(), no_zeros)
+    tries_left -= 1
+    if tries_left == 0 or not edition.puzzle.shows_zero() { return edition }
+  }
+}
+
+fn Request.pick_recipe(self) -> Recipe {
   Recipe { site: @site, grade: @grade, seed: @seed else u64(Random.below(fresh_seed_count)) }
 }
 
