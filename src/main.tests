@@ -1061,12 +1061,33 @@ test "a number that's given is never changed, though it keeps a 0" with scenario
   })
 }
 
-const in_the_way = "can't save in \"afile/sheets\", since afile isn't a folder"
+const in_the_way = "can't save in \"afile/sheets\", since \"afile\" isn't a folder"
 
 test "a file in the folder's path is refused before the largest puzzle is made" with scenarios {
   with_tool(() => {
     write_file("afile", "not a folder\n")
     expect run_command("--width 50 --grade expert --seed 1 --out afile/sheets")
       == CommandResult { exit_code: 3, stderr: "tents: {in_the_way}\n" }
+  })
+}
+
+test "a bad folder comes after a bad option or fit, and before any search for a puzzle"
+    with scenarios {
+  folder =
+    "{each("", "./", "/here/", "maps/../")}maps/afile{each("", "/", "/.", "/..", "/a", "//a/b/")}"
+
+  // 2 by 2 has no hard puzzle, so a search would end with 1.
+  (arguments, exit_code) = each(
+    ("--width 2", 3),
+    ("--paper a4 --width 2", 3),
+    ("--width 51", 2),
+    ("--paper a4 --width 50", 2),
+  )
+
+  with_tool(() => {
+    write_file("maps/afile", "")
+    result = run_command("{arguments} --out {folder}")
+    expect result.exit_code == exit_code and result.stdout == ""
+    expect result.stderr.contains("maps/afile") == (exit_code == 3)
   })
 }

@@ -31,3 +31,22 @@ for file in $page.svg $page-key.svg; do
     rm -r taken
   done
 done
+
+# 2 by 2 has no hard puzzle, so a run that started to look for one would exit with 1.
+touch afile
+for occupy in touch mkfifo "ln -s afile" "ln -s /dev/null" "ln -s nowhere"; do
+  $occupy blocked
+  for folder in blocked blocked/ blocked/sheets blocked/maps/june; do
+    for paper in "" "--paper a4"; do
+      expect_refused "can't save in \"$folder\", since \"blocked\" isn't a folder" \
+        $paper --width 2 --out $folder
+    done
+  done
+  rm blocked
+done
+
+ln -s first linked
+for folder in linked linked/ linked/maps/june linked/../beside new//sheets/ "$PWD/whole" .; do
+  "$PROGRAM" --seed 1 --out "$folder" > /dev/null
+  rm "$folder/tents-8x8-hard-1.svg"
+done
