@@ -32,6 +32,9 @@ A page and its key are sheets too.
 ## Other rules
 - `--out` makes its folder, and saves `tents-8x8-hard-7-key.svg` and then `tents-8x8-hard-7.svg`, named
   for the size, grade and seed. It replaces files of those names.
+- If `--out`'s folder, or one above it, exists but is neither a folder nor a link to one, the command
+  names it and exits with 3, before it makes any puzzle. So it does if it can't look at one of them. A
+  bad option or a page that won't fit comes first. Other failures to save come after the work.
 - The exit code is 2 for a bad option, 3 if a sheet can't be saved, and 101 if the printout can't be
   written.
 - If 2,000 plantings give no puzzle that's hard enough for its grade, the command exits with 1. It

@@ -65,9 +65,16 @@ claim before Request.fulfill {
 // No work starts on a site that's too large to finish. The limit is written out, to check Side's.
 claim before maker.make(recipe) { recipe.site.width <= 50 and recipe.site.height <= 50 }
 
+// Nor does it start until the folder's path is known to be clear.
+claim before maker.make(_) {
+  any cli.read<Options>(_, _, _, _, _) returned options {
+    options.out is none or saving.check_folder returned _
+  }
+}
+
 // A run that makes no puzzle leaves no folder or file behind.
 claim before save_sheets(_, edition, _) { Request.fulfill returned some(edition) }
-claim never uses files except [save_sheets, save_pages]
+claim never uses files except [saving.check_folder, save_sheets, save_pages]
 
 // Nor does a page that lacks one of its puzzles.
 claim before save_pages {
@@ -112,6 +119,10 @@ fn Options.file_suffix(self) -> Str {
   if @no_zeros { "-no-zeros" } else { "" }
 }
 
+fn Options.check_folder(self) {
+  if @out is some(folder) { saving.check_folder(folder.setting()) }
+}
+
 fn main() -> u8 {
   options = cli.read<Options>("tents") catch e { return cli.report(with_side_range(e)) }
   first = Request {
@@ -125,6 +136,7 @@ fn main() -> u8 {
 }
 
 fn run_sheet(options: Options, request: Request) -> u8 {
+  options.check_folder() catch e { return io.report(3, "tents: {e}") }
   edition = request.fulfill(options.no_zeros) else return io.report(
     1,
     "tents: found no {request.grade.name} puzzle on so small a site. Try a larger one, or an easier grade.",
@@ -146,6 +158,8 @@ fn run_page(options: Options, paper: Paper, requests: [Request]) -> u8 {
     2,
     "tents: the puzzles won't fit the paper, even with cells of {min_cell_mm} mm. Try larger paper, or fewer or smaller puzzles.",
   )
+
+  options.check_folder() catch e { return io.report(3, "tents: {e}") }
 
   var editions = List<Edition>()
   for request in requests {
@@ -216,19 +230,24 @@ fn save_pages(folder: Path, layout: PageLayout, name: Name?, editions: [Edition]
   labels = editions.map(edition => edition.recipe.label())
   stem = "tents-page-{layout.paper}-{labels.join("+")}{suffix}"
   puzzles = editions.map(edition => (edition.recipe, edition.puzzle))
-  files: List<(Path, Text)> = [
-    ("{folder}/{stem}-key.svg", page.draw_key(layout, name, editions)),
-    ("{folder}/{stem}.svg", page.draw_puzzles(layout, name, puzzles)),
+  files = [
+    ("{stem}-key.svg", page.draw_key(layout, name, editions)),
+    ("{stem}.svg", page.draw_puzzles(layout, name, puzzles)),
   ]
 
   io.make_folders(folder)
 
   // Another campground's page may have the same file names. If either is taken, neither is saved.
-  for (file, svg) in files { saving.check_not_taken(file, svg) }
-  for (file, svg) in files {
-    saving.save_unless_taken(file, svg)
-    Log.line("saved {file}")
+  for (file, svg) in files { saving.check_not_taken("{folder}/{file}", svg) }
+  for (file, svg) in files { save_page("{folder}/{file}", svg) }
+}
+
+fn save_page(file: Path, svg: Str) {
+  io.save_new(file, svg) catch io.Error { reason: :exists, .. } {
+    saving.check_not_taken(file, svg)
   }
+
+  Log.line("saved {file}")
 }
 
 fn save_sheet(file: Path, svg: Str) {

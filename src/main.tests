@@ -1061,13 +1061,13 @@ test "a number that's given is never changed, though it keeps a 0" with scenario
   })
 }
 
-const in_the_way = "can't save in \"afile/sheets\", since \"afile\" isn't a folder"
-
 test "a file in the folder's path is refused before the largest puzzle is made" with scenarios {
   with_tool(() => {
     write_file("afile", "not a folder\n")
-    expect run_command("--width 50 --grade expert --seed 1 --out afile/sheets")
-      == CommandResult { exit_code: 3, stderr: "tents: {in_the_way}\n" }
+    expect run_command("--width 50 --grade expert --seed 1 --out afile/sheets") == CommandResult {
+      exit_code: 3,
+      stderr: "tents: can't save in afile/sheets, since afile isn't a folder\n",
+    }
   })
 }
 

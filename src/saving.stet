@@ -1,6 +1,29 @@
 // Finds what's in the way of a save.
 import file_details
 import io
+import system { Setting }
+
+pub data Blocked { folder: Path, blocker: Path }
+
+pub Blocked is Shown {
+  fn text(self) -> LogLine { "can't save in {@folder}, since {@blocker} isn't a folder" }
+}
+
+// Fails if the folder, or one above it, exists but is neither a folder nor a link to one. Only by
+// looking at each in turn can a broken link be told from a folder that's yet to be made.
+pub fn check_folder(folder: Setting) {
+  claim never uses files except [io.exists, io.stat]
+
+  var above: Setting = ""
+  for name in folder.split_settings("/") {
+    place: Setting = "{above}{name}"
+    above = "{place}/"
+    if name.is_empty() or not io.exists("{place}") { continue }
+    if io.stat("{place}")?.kind != :folder {
+      fail Blocked { folder: "{folder}", blocker: "{place}" }
+    }
+  }
+}
 
 pub data Taken { file: Path }
 
@@ -15,11 +38,5 @@ pub fn check_not_taken(file: Path, contents: [u8]) {
   found = file_details.metadata(file, follow: false) else return
   if found.kind != :file or found.size != contents.size or io.read(file) != contents {
     fail Taken { file }
-  }
-}
-
-pub fn save_unless_taken(file: Path, contents: [u8]) {
-  io.save_new(file, contents) catch io.Error { reason: :exists, .. } {
-    check_not_taken(file, contents)
   }
 }

@@ -38,7 +38,7 @@ for occupy in touch mkfifo "ln -s afile" "ln -s /dev/null" "ln -s nowhere"; do
   $occupy blocked
   for folder in blocked blocked/ blocked/sheets blocked/maps/june; do
     for paper in "" "--paper a4"; do
-      expect_refused "can't save in \"$folder\", since \"blocked\" isn't a folder" \
+      expect_refused "can't save in $folder, since blocked isn't a folder" \
         $paper --width 2 --out $folder
     done
   done
