@@ -1091,3 +1091,15 @@ test "a bad folder comes after a bad option or fit, and before any search for a 
     expect result.stderr.contains("maps/afile") == (exit_code == 3)
   })
 }
+
+test "an okina or a trademark sign doesn't stretch or squeeze a name" with scenarios {
+  with_tool(() => {
+    result = run_command("--paper a5 --seed 1 --name 'Hawaiʻi Volcanoes™' --out sheets")
+    expect result.exit_code == 0 and saved_files(result).size == 2
+    expect result.stdout == "{first_hard_puzzle}\nPage: 148 by 210 mm, cells 14 mm\n"
+    for svg in saved_files(result) {
+      expect words_of(svg, "name") == ["Hawaiʻi Volcanoes™"]
+      expect not svg.contains("textLength")
+    }
+  })
+}
