@@ -114,3 +114,33 @@ test "both pages show the name with all its spaces, if there is one" {
     expect attribute(elements(svg, "class='name'")[0], "xml:space") == "preserve"
   }
 }
+
+test "a name of common characters is set just as a plain one is, and any other is held to its room" {
+  (paper, editions) = (Paper { width: 140, height: 140 }, [made(2, 2, :easy, 1)])
+  (first, last) = each(
+    (0xa0, 0x17f),
+    (0x1a0, 0x1a1),
+    (0x1af, 0x1b0),
+    (0x218, 0x21b),
+    (0x2bb, 0x2bc),
+    (0x386, 0x3ce),
+    (0x400, 0x45f),
+    (0x1ea0, 0x1ef9),
+    (0x2010, 0x2027),
+    (0x2122, 0x2122),
+  )
+
+  plain = both_pages(paper, editions, Name.read("Camp X"))
+  for code in first - 1..=last + 1 {
+    typed = "Camp {Char.of(u32(code)) else panic("no such character")}"
+    is_common = first <= code <= last
+    if not is_common and Name.read(typed) is none { continue }
+    for at, svg in both_pages(paper, editions, Name.read(typed)) {
+      if is_common {
+        expect svg == plain[at].replace("Camp X", typed)
+      } else {
+        expect svg.contains(" textLength=") and svg.contains(" clip-path=")
+      }
+    }
+  }
+}
