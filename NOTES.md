@@ -95,6 +95,6 @@ A page and its key are sheets too.
 - A name is refused if it's all spaces of any kind, or has a control character, U+FFFE, U+FFFF or bytes
   that aren't UTF-8. One that looks like an option has to be joined on, as in `--name=-Pines-`.
 - A name is shown as typed, with all its spaces. A long name or caption is set in smaller type.
-- A name with more than the common Latin, Greek and Cyrillic characters could be any size in the
+- A name with more than the characters that README.md calls common could be any size in the
   printer's fonts. So it's stretched or squeezed to a set width, and accents that are piled too high
   for its line are cut off.

@@ -62,6 +62,11 @@ another campground, nothing is saved. Remove that file, or use another folder.
 | `--also`, up to five times | Another puzzle's width, height, grade and number, as in `6x5-easy-42`. `6x5-easy` gets a random number |
 | `--name` | The campground's name, of 1 to 40 characters |
 
+A name keeps its shape if it has only common characters. Those are Latin up to U+017F, Romanian's and
+Vietnamese's letters, modern Greek, Cyrillic up to U+045F, dashes, quotes, ʻ, ʼ and ™. **Any other
+character stretches or squeezes the whole name** to a set width, and so does an accent that's typed
+apart from its letter.
+
 The puzzles are set in order, like words, with the largest cell from 6 to 20 mm at which they all fit.
 If there's none, the command says so before it makes any.
 

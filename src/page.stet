@@ -89,9 +89,15 @@ fn name_line(area: Rect, name: Str) -> Html {
 
 table is_familiar(char: Char) -> Bool {
   ' '..='\u{17f}'         => true  // Latin
+  '\u{1a0}'..='\u{1a1}'   => true  // Vietnamese O with a horn
+  '\u{1af}'..='\u{1b0}'   => true  // Vietnamese U with a horn
+  '\u{218}'..='\u{21b}'   => true  // Romanian
+  '\u{2bb}'..='\u{2bc}'   => true  // the okina, and the apostrophe that's a letter
   '\u{386}'..='\u{3ce}'   => true  // Greek
   '\u{400}'..='\u{45f}'   => true  // Cyrillic
+  '\u{1ea0}'..='\u{1ef9}' => true  // Vietnamese vowels with their tones
   '\u{2010}'..='\u{2027}' => true  // dashes and quotes
+  '\u{2122}'              => true  // the trademark sign
   else                    => false
 }
 

@@ -21,6 +21,10 @@ forty() { for _ in $(seq 40); do printf %s "$1"; done; }
   --also 9x10-medium-18446744073709551615 --name "$(forty ‱)" --out sheets > /dev/null
 "$PROGRAM" --paper 140x140 --width 5 --height 2 --grade easy --seed 1 --name "$(forty Ю)" \
   --out sheets > /dev/null
+"$PROGRAM" --paper 140x140 --width 5 --height 2 --grade easy --seed 2 --name "$(forty ™)" \
+  --out sheets > /dev/null
+"$PROGRAM" --paper 140x140 --width 5 --height 2 --grade easy --seed 3 --name "ẲẨỂ ȚȘ Ựợ ʻʼ" \
+  --out sheets > /dev/null
 accents=$(forty "$(printf '\314\201')" | head -c 60)
 "$PROGRAM" --paper a5 --width 8 --height 4 --grade easy --seed 1 --also 7x9-medium-2 \
   --also 5x11-hard-3 --name "Pine Ho${accents}w" --out sheets > /dev/null
@@ -44,4 +48,4 @@ flags="--headless --disable-background-networking --user-data-dir=profile"
 [ "$(id -u)" -ne 0 ] || flags="$flags --no-sandbox"
 "$browser" $flags --dump-dom page.html > report 2> browser.log
 
-grep -q '<body>22 sheets can be seen</body>' report || { cat report; exit 1; }
+grep -q '<body>30 sheets can be seen</body>' report || { cat report; exit 1; }
