@@ -620,12 +620,14 @@ test "each caption on a page has its own number, and makes its puzzle and answer
   })
 }
 
+const bad_name = "--name must have 1 to 40 characters, not all spaces, and none that's a control character or that SVG can't hold"
+
 test "--name needs a paper, and a name that can be printed" with scenarios {
   with_tool(() => {
     expect_refused("--seed 1 --name 'Pine Hollow'", "--name needs --paper")
     expect_refused(
       "--paper a4 --name '{each("", "  ", "Pine\tHollow", "W".repeat(41))}' --out sheets",
-      "--name must have 1 to 40 characters, not all spaces, and none that's a control character or that SVG can't hold",
+      bad_name,
     )
   })
 }
@@ -1102,4 +1104,8 @@ test "an okina or a trademark sign doesn't stretch or squeeze a name" with scena
       expect not svg.contains("textLength")
     }
   })
+}
+
+test "a name of just U+200B is refused" with scenarios {
+  with_tool(() => expect_refused(page_for("\u{200b}"), bad_name))
 }
