@@ -1,7 +1,9 @@
 # Notes
 
 ## Open questions
-None.
+- Should a name be refused if it shows nothing, though it has more than spaces and format characters?
+  One of just U+FE0F (a variation selector) or U+2800 (a blank Braille cell) is taken, since the
+  owner's list of what to refuse leaves those out.
 
 ## Rules that must always hold
 A page and its key are sheets too.
@@ -92,8 +94,9 @@ A page and its key are sheets too.
 - `--also` or `--name` without `--paper` is a bad option, and so is a sixth `--also`.
 - A name's character is a Unicode code point, so an accent that's typed apart from its letter counts as
   one more, and a flag as two.
-- A name is refused if it's all spaces of any kind, or has a control character, U+FFFE, U+FFFF or bytes
-  that aren't UTF-8. One that looks like an option has to be joined on, as in `--name=-Pines-`.
+- A name is refused if it's all spaces of any kind and format characters (Unicode's Cf), or has a control
+  character, U+2028, U+2029, U+FFFE, U+FFFF or bytes that aren't UTF-8. One that looks like an option
+  has to be joined on, as in `--name=-Pines-`.
 - A name is shown as typed, with all its spaces. A long name or caption is set in smaller type.
 - A name with more than the characters that README.md calls common could be any size in the
   printer's fonts. So it's stretched or squeezed to a set width, and accents that are piled too high

@@ -11,17 +11,20 @@ pub Name is Shown {
 }
 
 pub Name is FromText {
-  misfit = "must have 1 to 40 characters, not all spaces, and none that's a control character or that SVG can't hold"
+  misfit = "must have 1 to 40 characters, not all spaces or format characters, and none that's a control character or a line break, or that SVG can't hold"
 
   fn read(argument: Str) -> Name? {
     // An argument's bytes arrive escaped if they aren't UTF-8.
     typed = try system.raw_name_bytes(argument).into_text()
-    if typed.char_count() > max_characters or unicode.trim(typed).is_empty() { return none }
+    if typed.char_count() > max_characters or typed.chars.all(is_blank) { return none }
     if typed.chars.all(is_allowed) { Name { typed } } else { none }
   }
 }
 
-// Apart from control characters, SVG can't hold just these two.
+fn is_blank(char: Char) -> Bool { char.is_space() or unicode.category(char) == :format }
+
+// A name has one line. Apart from control characters, SVG can't hold just U+FFFE and U+FFFF.
 fn is_allowed(char: Char) -> Bool {
-  unicode.category(char) != :control and char is not ('\u{fffe}' | '\u{ffff}')
+  unicode.category(char) is not (:control | :line_separator | :paragraph_separator)
+    and char is not ('\u{fffe}' | '\u{ffff}')
 }

@@ -620,7 +620,7 @@ test "each caption on a page has its own number, and makes its puzzle and answer
   })
 }
 
-const bad_name = "--name must have 1 to 40 characters, not all spaces, and none that's a control character or that SVG can't hold"
+const bad_name = "--name must have 1 to 40 characters, not all spaces or format characters, and none that's a control character or a line break, or that SVG can't hold"
 
 test "--name needs a paper, and a name that can be printed" with scenarios {
   with_tool(() => {
