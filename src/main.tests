@@ -365,6 +365,16 @@ test "a page isn't saved or printed if its key can't be saved" with scenarios {
   })
 }
 
+test "a page isn't printed or reported as saved if the disk is full" with scenarios {
+  with_tool(() => {
+    scenarios.main_host().edit_disk(disk => { disk.free_bytes = 0 })
+    result = run_command(page_for("North"))
+    expect result.exit_code == 3 and result.stdout == ""
+    expect result.stderr.starts_with("tents: \"{page_key_file}\": ")
+    expect read_file(page_key_file) is none and read_file(page_file) is none
+  })
+}
+
 test "a page holds puzzles for children and adults together" with scenarios {
   stdout = """
     6 by 6, easy, no. 42
