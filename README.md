@@ -92,8 +92,12 @@ These are proved too:
 - **`--no-zeros`** applies to every puzzle of a run, and changes no tree, tent, pairing or count other
   than 0. An easy or medium puzzle loses all its zeros if the solver can finish it at its grade without
   them. That each 0 that stays is needed is only tested.
-- **Sheets and keys.** Without `--paper`, a run makes at most one puzzle, so its printout, sheet and
-  key are drawn from the same one. A page and its key are drawn only from puzzles made in that run.
+- **Trying numbers.** A second number is tried only with `--no-zeros`, for a puzzle that has none of
+  its own, and only if each one so far gave a puzzle with a 0. At most 20 are tried, the last is used,
+  and it keeps a 0 only if it's the 20th. The number that's kept with a puzzle makes that puzzle and
+  answer. That the numbers are random is only tested.
+- **Sheets and keys.** Without `--paper`, a run settles on at most one puzzle, so its printout, sheet and
+  key are drawn from the same one. A page and its key are drawn only from puzzles that the run settled on.
   That they have the same ones, in the same order, is only tested.
 - **The printout** is drawn without the tents, unless you give `--answer`.
 - **The limit.** The command never starts making a puzzle with a side over 50. That it takes sides of
@@ -103,9 +107,13 @@ These are proved too:
   apart and 10 mm from each edge, and leave 20 mm more for the heading and for the rules. The cell is
   the largest from 6 to 20 mm at which they fit in the order given, and there's no layout only if none
   does. No puzzle is started until a layout is found. That they're centered is only tested.
-- **If a puzzle isn't found,** no file or folder is touched, even if the page's other puzzles were
+- **If a puzzle isn't found,** no file or folder is changed, even if the page's other puzzles were
   found. The messages, and that nothing is printed, are only tested. A save that fails is another
   matter: the key is saved first, so it may be left without its sheet or page.
+- **Saving a page** writes only by `io.save_new`, which refuses a name that's taken. That neither file
+  is saved if one is refused, and that a command can be repeated, is only tested.
+- **With `--out`,** no puzzle is started until the folder has passed its check. That this finds whatever
+  is in the folder's way is only tested.
 
 ## What's only tested
 - That a puzzle is found at all, that it has any trees, and that a large site has about one tent to
@@ -126,10 +134,11 @@ These are proved too:
   off the page, and that a puzzle's empty cells are blank. test/visible.sh draws two puzzles and
   their keys in Chromium, and is skipped if that isn't installed. No test uses a printer.
 - That a page's words and puzzles keep out of its margins and off each other, and that no type is
-  under 2.5 mm. test/visible.sh also draws four full pages and their keys, with the widest names and
+  under 2.5 mm. test/visible.sh also draws six pages and their keys, with the widest names and
   captions, in the usual font and a wide one.
+- Which names are refused, and that no common character stretches, squeezes or cuts off a name.
 - That each caption on a page makes the same puzzle and answer in a run of its own.
 - That sheets, pages and keys use only elements and attributes of SVG 1.1, and place every tree and
   tent with them. src/print_shop.tests reads their markup. No test draws them in software that reads
   only 1.1.
-- The options, the files and the exit codes.
+- The options, the files and the exit codes. test/paths.sh puts links and pipes in the way of a save.
