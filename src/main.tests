@@ -4,8 +4,8 @@ import ./reading { figures_of, pictured, read_puzzle, words_of }
 
 fn with_tool(scene: fn()) { scenarios.run(main, autostart: false, scene) }
 
-// Printed sheets carry their seeds, so a change to this puzzle would part them from their keys.
-const sample_puzzle = """
+// Printed sheets carry their seeds, so a change to these puzzles would part them from their keys.
+const hard_no_7 = """
   6 by 5, hard, no. 7
 
   T . . T . .
@@ -17,7 +17,7 @@ const sample_puzzle = """
 
   """
 
-const sample_answer = """
+const answer_to_hard_no_7 = """
 
   Answer
 
@@ -30,11 +30,39 @@ const sample_answer = """
 
   """
 
+const hard_no_1 = """
+  8 by 8, hard, no. 1
+
+  . . . . . . . T
+  . T . . T . . .  3
+  T . . T . . . .
+  . . . . . . . T
+  T . . T . . . .  1
+  T . . . . T T .  2
+  . . T . . . . T
+  . . . . . . . .
+  1       0
+
+  """
+
+const easy_no_42 = """
+  6 by 6, easy, no. 42
+
+  . . T . . T  2
+  T . . . . .  1
+  . T T . T .  1
+  . . . . . .  2
+  . . . . T .  0
+  . T . . . .  2
+  2 0 3 0 3 0
+
+  """
+
 test "a seed gives its puzzle, and the answer only on request" with scenarios {
   with_tool(() => {
-    expect run_command("--width 6 --height 5 --seed 7") == CommandResult { stdout: sample_puzzle }
+    expect run_command("--width 6 --height 5 --seed 7") == CommandResult { stdout: hard_no_7 }
     expect run_command("--width 6 --height 5 --seed 7 --answer")
-      == CommandResult { stdout: sample_puzzle + sample_answer }
+      == CommandResult { stdout: hard_no_7 + answer_to_hard_no_7 }
   })
 }
 
@@ -99,11 +127,15 @@ fn file_and_folder_count() -> Int {
   scenarios.main_host().edit_disk(disk => disk.files.size + disk.folders.size)
 }
 
-fn expect_refused(arguments: Str, message: Str) {
-  count_before = file_and_folder_count()
-  expect run_command(arguments)
-    == CommandResult { exit_code: 2, stderr: "tents: {message} (see --help)\n" }
-  expect file_and_folder_count() == count_before
+// The command says just this, prints nothing, and makes or changes no file or folder.
+fn expect_failure(arguments: Str, exit_code: u8, message: Str) {
+  (files_before, count_before) = (all_files(), file_and_folder_count())
+  expect run_command(arguments) == CommandResult { exit_code, stderr: "tents: {message}\n" }
+  expect all_files() == files_before and file_and_folder_count() == count_before
+}
+
+fn expect_bad_option(arguments: Str, message: Str) {
+  expect_failure(arguments, 2, "{message} (see --help)")
 }
 
 test "a site with a side over 50 is refused, and leaves nothing behind" with scenarios {
@@ -114,7 +146,7 @@ test "a site with a side over 50 is refused, and leaves nothing behind" with sce
       ("--width 88 --seed 1", "--width"),
       ("--width 65535 --grade easy --seed 1", "--width"),
     ] {
-      expect_refused(arguments, "{option} must be 2 to 50")
+      expect_bad_option(arguments, "{option} must be 2 to 50")
     }
   })
 }
@@ -132,7 +164,7 @@ test "a side is taken just if it has 2 to 50 cells" with scenarios {
     if 2 <= length <= 50 {
       expect run_command(arguments).exit_code == 0
     } else {
-      expect_refused(arguments, "{option} must be 2 to 50")
+      expect_bad_option(arguments, "{option} must be 2 to 50")
     }
   })
 }
@@ -140,18 +172,18 @@ test "a side is taken just if it has 2 to 50 cells" with scenarios {
 test "a refusal names the range, however many digits the side has" with scenarios {
   option = each("--width", "--height")
   length = "{each("", "-")}{"9".repeat(each(2..=40))}"
-  with_tool(() => expect_refused(narrow_site(option, length), "{option} must be 2 to 50"))
+  with_tool(() => expect_bad_option(narrow_site(option, length), "{option} must be 2 to 50"))
 }
 
 test "a refusal names the range if the side isn't an integer" with scenarios {
   option = each("--width", "--height")
   arguments = narrow_site(option, each("8.5", "1e3", "wide"))
-  with_tool(() => expect_refused(arguments, "{option} has to be an integer from 2 to 50"))
+  with_tool(() => expect_bad_option(arguments, "{option} has to be an integer from 2 to 50"))
 }
 
 test "only a side's value is held to that range" with scenarios {
   with_tool(() => {
-    expect_refused("--seed many", "--seed has to be an integer")
+    expect_bad_option("--seed many", "--seed has to be an integer")
     expect run_command("--width").stderr.contains("--width needs a value")
   })
 }
@@ -185,7 +217,7 @@ test "--out saves the sheet and its key in a folder, which it makes" with scenar
   with_tool(() => {
     name = "maps/june/tents-6x5-hard-7"
     expect run_command("--width 6 --height 5 --seed 7 --out maps/june")
-      == CommandResult { stdout: sample_puzzle, stderr: "saved {name}-key.svg\nsaved {name}.svg\n" }
+      == CommandResult { stdout: hard_no_7, stderr: "saved {name}-key.svg\nsaved {name}.svg\n" }
     expect read_file("{name}.svg") is some(svg)
       and svg.contains("#tree")
       and not svg.contains("#tent")
@@ -195,18 +227,7 @@ test "--out saves the sheet and its key in a folder, which it makes" with scenar
 
 test "both saved sheets place their pictures in the way that SVG 1.1 has" with scenarios {
   stdout = """
-    8 by 8, hard, no. 1
-
-    . . . . . . . T
-    . T . . T . . .  3
-    T . . T . . . .
-    . . . . . . . T
-    T . . T . . . .  1
-    T . . . . T T .  2
-    . . T . . . . T
-    . . . . . . . .
-    1       0
-
+    {hard_no_1}
     Answer
 
     . A . . . . . T
@@ -315,24 +336,21 @@ test "--paper shrinks the cells of a wide puzzle to fit" with scenarios {
   })
 }
 
-fn expect_no_page(arguments: Str, exit_code: u8, message: Str) {
-  count_before = file_and_folder_count()
-  expect run_command("{arguments} --out sheets")
-    == CommandResult { exit_code, stderr: "tents: {message}\n" }
-  expect file_and_folder_count() == count_before
-}
-
 const no_fit = "the puzzles won't fit the paper, even with cells of 6 mm. Try larger paper, or fewer or smaller puzzles."
 
 test "a puzzle that won't fit is refused at once, and leaves nothing behind" with scenarios {
   with_tool(() => {
-    expect_no_page("--paper a4 --width 50 --height 50 --grade expert --seed 1", 2, no_fit)
+    expect_failure(
+      "--paper a4 --width 50 --height 50 --grade expert --seed 1 --out sheets",
+      2,
+      no_fit,
+    )
   })
 }
 
 test "a bad paper is refused, with the ones that would do" with scenarios {
   with_tool(
-    () => expect_refused(
+    () => expect_bad_option(
       "--paper {each("a3", "139x200", "200x1001", "210", "''")} --out sheets",
       "--paper must be a4, a5, letter, or a size such as 297x210, in whole millimeters from 140 to 1000",
     )
@@ -344,7 +362,7 @@ test "with --paper, --out saves just the key and then the page" with scenarios {
   with_tool(() => {
     count_before = file_and_folder_count()
     expect run_command("--paper a4 --width 6 --height 5 --seed 7 --out maps") == CommandResult {
-      stdout: "{sample_puzzle}\nPage: 210 by 297 mm, cells 20 mm\n",
+      stdout: "{hard_no_7}\nPage: 210 by 297 mm, cells 20 mm\n",
       stderr: "saved {file}-key.svg\nsaved {file}.svg\n",
     }
 
@@ -377,16 +395,7 @@ test "a page isn't printed or reported as saved if the disk is full" with scenar
 
 test "a page holds puzzles for children and adults together" with scenarios {
   stdout = """
-    6 by 6, easy, no. 42
-
-    . . T . . T  2
-    T . . . . .  1
-    . T T . T .  1
-    . . . . . .  2
-    . . . . T .  0
-    . T . . . .  2
-    2 0 3 0 3 0
-
+    {easy_no_42}
     8 by 8, hard, no. 7
 
     T . . . . . . T
@@ -567,27 +576,27 @@ test "a puzzle that isn't found is named, and leaves nothing behind" with scenar
       ("--width 2 --height 3 --grade expert --also 6x5-easy --also 2x2-hard", "2 by 3"),
     ] {
       message = "found no expert puzzle on a site of {size}. Try a larger one, or an easier grade."
-      expect_no_page("--paper a4 {puzzles}", 1, message)
+      expect_failure("--paper a4 {puzzles} --out sheets", 1, message)
     }
   })
 }
 
 test "the fit is settled before any puzzle is looked for" with scenarios {
-  with_tool(
-    () => expect_no_page("--paper a4 --width 2 --grade expert --also 50x50-easy", 2, no_fit)
-  )
+  with_tool(() => {
+    expect_failure("--paper a4 --width 2 --grade expert --also 50x50-easy --out sheets", 2, no_fit)
+  })
 }
 
 test "--also needs a paper and a puzzle, and is taken up to five times" with scenarios {
   with_tool(() => {
-    expect_refused("--also 6x5-easy-42 --out sheets", "--also needs --paper")
-    expect_refused(
+    expect_bad_option("--also 6x5-easy-42 --out sheets", "--also needs --paper")
+    expect_bad_option(
       "--paper 1000x1000 --width 8 --height 8 --grade hard --seed 1 --also 51x2-easy-1",
       "--also must be like 6x5-easy or 6x5-easy-42, with sides of 2 to 50 and a grade of easy, medium, hard or expert",
     )
 
     expect run_command("--paper a4{" --also 5x5-easy".repeat(5)}").exit_code == 0
-    expect_refused(
+    expect_bad_option(
       "--paper a4{" --also 5x5-easy".repeat(6)}",
       "--also can be given up to five times",
     )
@@ -634,8 +643,8 @@ const bad_name = "--name must have 1 to 40 characters, not all spaces or format 
 
 test "--name needs a paper, and a name that can be printed" with scenarios {
   with_tool(() => {
-    expect_refused("--seed 1 --name 'Pine Hollow'", "--name needs --paper")
-    expect_refused(
+    expect_bad_option("--seed 1 --name 'Pine Hollow'", "--name needs --paper")
+    expect_bad_option(
       "--paper a4 --name '{each("", "  ", "Pine\tHollow", "W".repeat(41))}' --out sheets",
       bad_name,
     )
@@ -803,27 +812,16 @@ test "--no-zeros goes for every puzzle on a page" with scenarios {
 }
 
 test "zeros are shown without --no-zeros" with scenarios {
-  stdout = """
-    6 by 6, easy, no. 42
-
-    . . T . . T  2
-    T . . . . .  1
-    . T T . T .  1
-    . . . . . .  2
-    . . . . T .  0
-    . T . . . .  2
-    2 0 3 0 3 0
-
-    """
   with_tool(() => {
-    expect run_command("--width 6 --height 6 --grade easy --seed 42") == CommandResult { stdout }
+    expect run_command("--width 6 --height 6 --grade easy --seed 42")
+      == CommandResult { stdout: easy_no_42 }
   })
 }
 
 test "the help lists --no-zeros, which takes no value" with scenarios {
   with_tool(() => {
     expect run_command("--help").stdout.contains("\n  --no-zeros  ")
-    expect_refused("--no-zeros=yes --out sheets", "--no-zeros doesn't take a value")
+    expect_bad_option("--no-zeros=yes --out sheets", "--no-zeros doesn't take a value")
   })
 }
 
@@ -906,21 +904,6 @@ test "a sheet with blanks in its margins says what they mean" with scenarios {
   })
 }
 
-const first_hard_puzzle = """
-  8 by 8, hard, no. 1
-
-  . . . . . . . T
-  . T . . T . . .  3
-  T . . T . . . .
-  . . . . . . . T
-  T . . T . . . .  1
-  T . . . . T T .  2
-  . . T . . . . T
-  . . . . . . . .
-  1       0
-
-  """
-
 const page_file = "sheets/tents-page-210x297-8x8-hard-1.svg"
 const page_key_file = "sheets/tents-page-210x297-8x8-hard-1-key.svg"
 
@@ -928,7 +911,7 @@ fn page_for(name: Str) -> Text { "--paper a4 --seed 1 --name {name} --out sheets
 
 fn page_saved() -> CommandResult {
   CommandResult {
-    stdout: "{first_hard_puzzle}\nPage: 210 by 297 mm, cells 20 mm\n",
+    stdout: "{hard_no_1}\nPage: 210 by 297 mm, cells 20 mm\n",
     stderr: "saved {page_key_file}\nsaved {page_file}\n",
   }
 }
@@ -1003,8 +986,8 @@ test "plain --no-zeros picks a puzzle that has no 0" with scenarios {
   })
 }
 
-// Runs a command that has to draw just these random numbers.
-fn run_drawing(seeds: [Int], arguments: Str) -> CommandResult {
+// Gives a command these as its random numbers. It has to ask for them all, and no more.
+fn run_with_random_seeds(seeds: [Int], arguments: Str) -> CommandResult {
   drawn_before = Random.below.calls.size
   for seed in seeds { Random.below.answer_next(seed) }
   result = run_command(arguments)
@@ -1029,10 +1012,10 @@ test "--no-zeros acts as if given the first of 20 numbers that keeps no 0, or el
   arguments = "--no-zeros --answer --out sheets {puzzles}"
   with_tool(() => {
     count_before = file_and_folder_count()
-    result = run_drawing(seeds, arguments)
+    result = run_with_random_seeds(seeds, arguments)
     files = saved_files(result)
     expect result.stderr.count(" keeps each 0 ") == if misses == 20 { 1 } else { 0 }
-    expect run_drawing([], "{arguments}{before_number}{used}") == result
+    expect run_with_random_seeds([], "{arguments}{before_number}{used}") == result
     expect saved_files(result) == files and file_and_folder_count() == count_before + 3
   })
 }
@@ -1041,7 +1024,7 @@ test "each puzzle on a page has 20 tries of its own" with scenarios {
   first = "--paper a4 --no-zeros --width 6 --grade medium"
   with_tool(() => {
     seeds = seeds_with_zero[..19] + [4] + seeds_with_zero[..19] + [5]
-    expect run_drawing(seeds, "{first} --also 6x6-medium")
+    expect run_with_random_seeds(seeds, "{first} --also 6x6-medium")
       == run_command("{first} --seed 4 --also 6x6-medium-5")
   })
 }
@@ -1049,8 +1032,8 @@ test "each puzzle on a page has 20 tries of its own" with scenarios {
 test "no second number is tried without --no-zeros, or after one that gives no puzzle"
     with scenarios {
   with_tool(() => {
-    expect run_drawing([7], "--width 6 --height 5") == CommandResult { stdout: sample_puzzle }
-    expect run_drawing([7], "--width 2 --no-zeros").exit_code == 1
+    expect run_with_random_seeds([7], "--width 6 --height 5") == CommandResult { stdout: hard_no_7 }
+    expect run_with_random_seeds([7], "--width 2 --no-zeros").exit_code == 1
   })
 }
 
@@ -1068,7 +1051,7 @@ test "a number that's given is never changed, though it keeps a 0" with scenario
 
     """
   with_tool(() => {
-    expect run_drawing([], "--width 6 --grade medium --seed 2 --no-zeros")
+    expect run_with_random_seeds([], "--width 6 --grade medium --seed 2 --no-zeros")
       == CommandResult { stdout, stderr: kept_zeros_notice("6x6-medium-2") }
   })
 }
@@ -1108,7 +1091,7 @@ test "an okina or a trademark sign doesn't stretch or squeeze a name" with scena
   with_tool(() => {
     result = run_command("--paper a5 --seed 1 --name 'Hawaiʻi Volcanoes™' --out sheets")
     expect result.exit_code == 0 and saved_files(result).size == 2
-    expect result.stdout == "{first_hard_puzzle}\nPage: 148 by 210 mm, cells 14 mm\n"
+    expect result.stdout == "{hard_no_1}\nPage: 148 by 210 mm, cells 14 mm\n"
     for svg in saved_files(result) {
       expect words_of(svg, "name") == ["Hawaiʻi Volcanoes™"]
       expect not svg.contains("textLength")
@@ -1117,5 +1100,5 @@ test "an okina or a trademark sign doesn't stretch or squeeze a name" with scena
 }
 
 test "a name of just U+200B is refused" with scenarios {
-  with_tool(() => expect_refused(page_for("\u{200b}"), bad_name))
+  with_tool(() => expect_bad_option(page_for("\u{200b}"), bad_name))
 }
