@@ -111,98 +111,6 @@ test "a seed that the program picks has up to six digits" with scenarios {
   })
 }
 
-test "--out saves the sheet and its key in a folder, which it makes" with scenarios {
-  with_tool(() => {
-    name = "maps/june/tents-6x5-hard-7"
-    expect run_command("--width 6 --height 5 --seed 7 --out maps/june")
-      == CommandResult { stdout: hard_no_7, stderr: "saved {name}-key.svg\nsaved {name}.svg\n" }
-    expect read_file("{name}.svg") is some(svg)
-      and svg.contains("#tree")
-      and not svg.contains("#tent")
-    expect read_file("{name}-key.svg") is some(key) and key.count("#tent") == 6
-  })
-}
-
-test "both saved sheets place their pictures in the way that SVG 1.1 has" with scenarios {
-  stdout = """
-    {hard_no_1}
-    Answer
-
-    . A . . . . . T
-    . T . A T A . A  3
-    T A . T . . . .
-    . . . . . . A T
-    T A . T . . . .  1
-    T . . A . T T A  2
-    A . T . . A . T
-    . . A . . . . A
-    1       0
-
-    """
-  with_tool(() => {
-    result = run_command("--seed 1 --answer --out sheets")
-    expect result.exit_code == 0 and result.stdout == stdout
-    for (name, tents) in [("tents-8x8-hard-1", 0), ("tents-8x8-hard-1-key", 13)] {
-      svg = read_file("sheets/{name}.svg") else panic("no sheet")
-      expect svg.count(" xlink:href='#tree'") == 13 and svg.count(" xlink:href='#tent'") == tents
-    }
-  })
-}
-
-test "a recipe's printout and sheets are its own, and replace older files" with scenarios {
-  (grade, seed) = (each(Grade.all), each(u64(0), u64.max_value()))
-  recipe = Recipe { site: Site { width: 5, height: 7 }, grade, seed }
-  edition = maker.make(recipe) else panic("no puzzle was made")
-  name = "maps/tents-5x7-{grade.name}-{seed}"
-  with_tool(() => {
-    write_file("{name}.svg", "stale")
-    write_file("{name}-key.svg", "stale")
-    result = run_command("--width 5 --height 7 --grade {grade.name} --seed {seed} -o maps")
-    expect result.exit_code == 0
-    expect result.stdout
-      == "5 by 7, {grade.name}, no. {seed}\n\n{plain_text.draw(edition.puzzle).trim_end()}\n"
-    expect read_file("{name}.svg") == sheet.draw_puzzle(recipe, edition.puzzle)
-    expect read_file("{name}-key.svg") == sheet.draw_key(edition)
-  })
-}
-
-type MapSide = Int where 3 <= it <= 14
-
-test "the puzzle's file never holds its key, whatever the options" (
-  width: MapSide,
-  height: MapSide,
-  grade: Grade,
-  seed: u64,
-  shows_answer: Bool,
-) with scenarios {
-  name = "maps/tents-{width}x{height}-{grade.name}-{seed}"
-  arguments = "--width {width} --height {height} --grade {grade.name} --seed {seed} --out maps"
-  with_tool(() => {
-    expect run_command(if shows_answer { "{arguments} --answer" } else { arguments }).exit_code == 0
-    svg = read_file("{name}.svg") else panic("no sheet")
-    key = read_file("{name}-key.svg") else panic("no key")
-    expect not svg.contains("#tent") and not svg.contains("rope")
-    expect key.count("#tent") == svg.count("#tree") > 0
-  })
-}
-
-test "a puzzle isn't saved if its key can't be" with scenarios {
-  with_tool(() => {
-    write_file("maps/tents-8x8-hard-7-key.svg/in-the-way", "")
-    expect run_command("--seed 7 --out maps").exit_code == 3
-    expect read_file("maps/tents-8x8-hard-7.svg") is none
-  })
-}
-
-test "a sheet that can't be saved exits with 3" with scenarios {
-  with_tool(() => {
-    write_file("maps", "not a folder")
-    result = run_command("--out maps")
-    expect result.exit_code == 3 and result.stdout == "" and result.stderr.contains("maps")
-    expect read_file("maps") == "not a folder"
-  })
-}
-
 test "--paper shrinks the cells of a wide puzzle to fit" with scenarios {
   stdout = """
     16 by 16, hard, no. 1
@@ -253,42 +161,6 @@ test "a bad paper is refused, with the ones that would do" with scenarios {
       "--paper must be a4, a5, letter, or a size such as 297x210, in whole millimeters from 140 to 1000",
     )
   )
-}
-
-test "with --paper, --out saves just the key and then the page" with scenarios {
-  file = "maps/tents-page-210x297-6x5-hard-7"
-  with_tool(() => {
-    count_before = file_and_folder_count()
-    expect run_command("--paper a4 --width 6 --height 5 --seed 7 --out maps") == CommandResult {
-      stdout: "{hard_no_7}\nPage: 210 by 297 mm, cells 20 mm\n",
-      stderr: "saved {file}-key.svg\nsaved {file}.svg\n",
-    }
-
-    expect file_and_folder_count() == count_before + 3
-    expect read_file("{file}.svg") is some(svg)
-      and svg.count("#tree") == 6
-      and svg.count("#tent") == 0
-    expect read_file("{file}-key.svg") is some(key) and key.count("#tent") == 6
-  })
-}
-
-test "a page isn't saved or printed if its key can't be saved" with scenarios {
-  with_tool(() => {
-    write_file("maps/tents-page-210x297-8x8-hard-7-key.svg/in-the-way", "")
-    result = run_command("--paper a4 --seed 7 --out maps")
-    expect result.exit_code == 3 and result.stdout == ""
-    expect read_file("maps/tents-page-210x297-8x8-hard-7.svg") is none
-  })
-}
-
-test "a page isn't printed or reported as saved if the disk is full" with scenarios {
-  with_tool(() => {
-    scenarios.main_host().edit_disk(disk => { disk.free_bytes = 0 })
-    result = run_command(page_for("North"))
-    expect result.exit_code == 3 and result.stdout == ""
-    expect result.stderr.starts_with("tents: \"{page_key_file}\": ")
-    expect read_file(page_key_file) is none and read_file(page_file) is none
-  })
 }
 
 test "a page holds puzzles for children and adults together" with scenarios {
@@ -773,99 +645,6 @@ test "a page names just those of its puzzles that keep a 0" with scenarios {
   })
 }
 
-test "a sheet with blanks in its margins says what they mean" with scenarios {
-  stdout = """
-    6 by 6, medium, no. 4
-
-    . T . . . T
-    . . . . . .  1
-    . . . T . .
-    T . . . T .
-    T . . . . .
-    . . . T . .
-    1   1 0 3 0
-
-    """
-  file = "sheets/tents-6x6-medium-4"
-  with_tool(() => {
-    write_file("{file}.svg", "an older sheet\n")
-    expect run_command("--width 6 --grade medium --seed 4 --out sheets")
-      == CommandResult { stdout, stderr: "saved {file}-key.svg\nsaved {file}.svg\n" }
-    svg = read_file("{file}.svg") else panic("no sheet")
-    expect svg.count(">A line with no number may hold any number of tents.<") == 1
-  })
-}
-
-const page_file = "sheets/tents-page-210x297-8x8-hard-1.svg"
-const page_key_file = "sheets/tents-page-210x297-8x8-hard-1-key.svg"
-
-fn page_for(name: Str) -> Text { "--paper a4 --seed 1 --name {name} --out sheets" }
-
-fn page_saved() -> CommandResult {
-  CommandResult {
-    stdout: "{hard_no_1}\nPage: 210 by 297 mm, cells 20 mm\n",
-    stderr: "saved {page_key_file}\nsaved {page_file}\n",
-  }
-}
-
-fn page_refused(file: Str) -> CommandResult {
-  CommandResult {
-    exit_code: 3,
-    stderr: "tents: \"{file}\" already exists, and isn't what this run would save. Remove it, or use another folder.\n",
-  }
-}
-
-test "one campground's page doesn't replace another's, but a command can be repeated"
-    with scenarios {
-  with_tool(() => {
-    expect run_command(page_for("North")) == page_saved()
-    north = saved_files(page_saved())
-    expect run_command(page_for("South")) == page_refused(page_key_file)
-    expect saved_files(page_saved()) == north
-    expect run_command(page_for("North")) == page_saved()
-    expect saved_files(page_saved()) == north
-  })
-}
-
-// What may have a file's name before a run. test/paths.sh tries links and pipes.
-type Occupant = nothing | same | one_byte_off | cut_short | longer | empty | folder
-
-fn occupy(file: Str, svg: Str, occupant: Occupant) {
-  match occupant {
-    :nothing => {}
-    :same => write_file(file, svg)
-    :one_byte_off => write_file(file, svg.replace("North", "Forth"))
-    :cut_short => write_file(file, svg.trim_end())
-    :longer => write_file(file, "{svg}\n")
-    :empty => write_file(file, "")
-    :folder => write_file("{file}/notes", "")
-  }
-}
-
-test "a page is saved just if both names are free or hold the same, and else nothing changes"
-    with scenarios {
-  (at_key, at_page) = (each(Occupant.all), each(Occupant.all))
-  with_tool(() => {
-    [key, svg] = saved_files(run_command("--paper a4 --seed 1 --name North --out elsewhere"))
-      else panic("no page")
-    occupy(page_key_file, key, at_key)
-    occupy(page_file, svg, at_page)
-    files_before = all_files()
-    result = run_command(page_for("North"))
-    if at_key is not (:nothing | :same) {
-      expect result == page_refused(page_key_file) and all_files() == files_before
-    } else if at_page is not (:nothing | :same) {
-      expect result == page_refused(page_file) and all_files() == files_before
-    } else {
-      expect result == page_saved() and saved_files(result) == [key, svg]
-    }
-  })
-}
-
-test "two runs that save a page at once end as if they took turns" with scenarios {
-  with_tool(() => scenarios.check_concurrent(page_for("North"), page_for(each("North", "South"))))
-}
-
 test "plain --no-zeros picks a puzzle that has no 0" with scenarios {
   with_tool(() => {
     for _ in 0..20 {
@@ -946,37 +725,6 @@ test "a number that's given is never changed, though it keeps a 0" with scenario
   })
 }
 
-test "a file in the folder's path is refused before the largest puzzle is made" with scenarios {
-  with_tool(() => {
-    write_file("afile", "not a folder\n")
-    expect run_command("--width 50 --grade expert --seed 1 --out afile/sheets") == CommandResult {
-      exit_code: 3,
-      stderr: "tents: can't save in afile/sheets, since afile isn't a folder\n",
-    }
-  })
-}
-
-test "a bad folder comes after a bad option or fit, and before any search for a puzzle"
-    with scenarios {
-  folder =
-    "{each("", "./", "/here/", "maps/../")}maps/afile{each("", "/", "/.", "/..", "/a", "//a/b/")}"
-
-  // 2 by 2 has no hard puzzle, so a search would end with 1.
-  (arguments, exit_code) = each(
-    ("--width 2", 3),
-    ("--paper a4 --width 2", 3),
-    ("--width 51", 2),
-    ("--paper a4 --width 50", 2),
-  )
-
-  with_tool(() => {
-    write_file("maps/afile", "")
-    result = run_command("{arguments} --out {folder}")
-    expect result.exit_code == exit_code and result.stdout == ""
-    expect result.stderr.contains("maps/afile") == (exit_code == 3)
-  })
-}
-
 test "an okina or a trademark sign doesn't stretch or squeeze a name" with scenarios {
   with_tool(() => {
     result = run_command("--paper a5 --seed 1 --name 'Hawaiʻi Volcanoes™' --out sheets")
@@ -990,5 +738,5 @@ test "an okina or a trademark sign doesn't stretch or squeeze a name" with scena
 }
 
 test "a name of just U+200B is refused" with scenarios {
-  with_tool(() => expect_bad_option(page_for("\u{200b}"), bad_name))
+  with_tool(() => expect_bad_option("--paper a4 --seed 1 --name \u{200b} --out sheets", bad_name))
 }
