@@ -1,6 +1,6 @@
 // Saving a single sheet and its key, and what --out's folder has to be.
 import server/scenarios { CommandResult, read_file, run_command, write_file }
-import ../main { hard_no_1, hard_no_7, with_tool }
+import ../main { all_files, expect_failure, hard_no_1, hard_no_7, with_tool }
 import ../maker { Grade, Recipe }
 import ../plain_text
 import ../puzzle { Site }
@@ -112,12 +112,29 @@ test "a puzzle isn't saved if its key can't be" with scenarios {
   })
 }
 
-test "a sheet that can't be saved exits with 3" with scenarios {
+test "a sheet that can't be saved exits with 3, and may leave its key" with scenarios {
+  name = "maps/tents-8x8-hard-7"
+  with_tool(() => {
+    write_file("{name}.svg/in-the-way", "")
+    result = run_command("--seed 7 --out maps")
+    expect result.exit_code == 3 and result.stdout == ""
+    expect result.stderr.starts_with("saved {name}-key.svg\ntents: \"{name}.svg\": ")
+  })
+}
+
+test "a sheet isn't printed or reported as saved if the disk is full" with scenarios {
+  with_tool(() => {
+    scenarios.main_host().edit_disk(disk => { disk.free_bytes = 0 })
+    result = run_command("--seed 7 --out maps")
+    expect result.exit_code == 3 and result.stdout == "" and all_files().is_empty()
+    expect result.stderr.starts_with("tents: \"maps/tents-8x8-hard-7-key.svg\": ")
+  })
+}
+
+test "a file in the folder's place is refused, and left as it is" with scenarios {
   with_tool(() => {
     write_file("maps", "not a folder")
-    result = run_command("--out maps")
-    expect result.exit_code == 3 and result.stdout == "" and result.stderr.contains("maps")
-    expect read_file("maps") == "not a folder"
+    expect_failure("--out maps", 3, "can't save in maps, since maps isn't a folder")
   })
 }
 
