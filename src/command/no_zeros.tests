@@ -237,6 +237,79 @@ test "a page names just those of its puzzles that keep a 0" with scenarios {
   })
 }
 
+test "a page of six puzzles may have the same one twice, and one that keeps a 0" with scenarios {
+  stdout = """
+    5 by 5, easy, no. 1
+
+    T . . . .  1
+    . T . . T  2
+    . . . . .
+    . . . . T  2
+    T . . . .
+    2   1 1 1
+
+    6 by 6, easy, no. 15
+
+    . . . . . .  2
+    T . . T . T  0
+    . . . . . .  2
+    . . T . . T  1
+    T . . . T .  1
+    . T . . . .  2
+    2 1 1 1   3
+
+    6 by 4, medium, no. 7
+
+    . T . . . .
+    T . . . . .
+    . T . . . .
+    . . T . . T  1
+    2   2   1
+
+    4 by 6, hard, no. 2
+
+    . . . .
+    . T . .
+    . . . T
+    . T . .
+    T . . .  0
+    . . T .
+      2 1
+
+    7 by 5, expert, no. 9
+
+    . . . . . T .
+    T T . . . . .
+    T . . . . . T
+    . . . . . . .  2
+    . . T . . . T
+              1
+
+    5 by 5, easy, no. 1
+
+    T . . . .  1
+    . T . . T  2
+    . . . . .
+    . . . . T  2
+    T . . . .
+    2   1 1 1
+
+    Page: 297 by 210 mm, cells 9 mm
+
+    """
+  first = "--paper 297x210 --width 5 --grade easy --seed 1"
+  extras = "--also 6x6-easy-15 --also 6x4-medium-7 --also 4x6-hard-2 --also 7x5-expert-9"
+  stderr = kept_zeros_notice("6x6-easy-15") + kept_zeros_notice("4x6-hard-2")
+  with_tool(() => {
+    expect run_command("{first} {extras} --also 5x5-easy-1 --no-zeros")
+      == CommandResult { stdout, stderr }
+    expect_bad_option(
+      "{first} {extras} --also 5x5-easy-1 --also 4x4-easy-1",
+      "--also can be given up to five times",
+    )
+  })
+}
+
 test "plain --no-zeros picks a puzzle that has no 0" with scenarios {
   with_tool(() => {
     for _ in 0..20 {

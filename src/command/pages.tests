@@ -1,5 +1,5 @@
 // Putting puzzles on a page, with --paper and --also.
-import server/scenarios { CommandResult, read_file, run_command }
+import server/scenarios { CommandResult, read_file, run_command, write_file }
 import ../main { easy_no_42, expect_bad_option, expect_failure, saved_files, with_tool }
 import ../reading { figures_of, pictured, read_puzzle, words_of }
 
@@ -280,6 +280,19 @@ test "a puzzle that won't fit is refused at once, and leaves nothing behind" wit
 test "the fit is settled before any puzzle is looked for" with scenarios {
   with_tool(() => {
     expect_failure("--paper a4 --width 2 --grade expert --also 50x50-easy --out sheets", 2, no_fit)
+  })
+}
+
+test "a page's fit is settled before its folder is checked, and that before any search"
+    with scenarios {
+  with_tool(() => {
+    write_file("afile", "not a folder\n")
+    expect_failure("--paper a5 --width 21 --seed 1 --out afile/sheets", 2, no_fit)
+    expect_failure(
+      "--paper a5 --width 2 --seed 1 --out afile/sheets",
+      3,
+      "can't save in afile/sheets, since afile isn't a folder",
+    )
   })
 }
 

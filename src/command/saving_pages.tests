@@ -50,6 +50,16 @@ test "one campground's page doesn't replace another's, but a command can be repe
   })
 }
 
+test "a page doesn't replace a drawing of my own, and its key isn't saved either" with scenarios {
+  file = "sheets/tents-page-216x279-8x8-hard-2.svg"
+  with_tool(() => {
+    write_file(file, "my own drawing\n")
+    files_before = all_files()
+    expect run_command("--paper letter --seed 2 --out sheets") == page_refused(file)
+    expect all_files() == files_before
+  })
+}
+
 // What may have a file's name before a run. test/paths.sh tries links and pipes.
 type Occupant = nothing | same | one_byte_off | cut_short | longer | empty | folder
 

@@ -18,6 +18,34 @@ test "--out saves the sheet and its key in a folder, which it makes" with scenar
   })
 }
 
+test "-o saves just the sheet and its key, with the longest number in their names" with scenarios {
+  stdout = """
+    8 by 3, medium, no. 18446744073709551615
+
+    . . . . T . . .  2
+    . . . . . T . .  2
+    T . . . T . . T
+      0     0 1 0
+
+    """
+  name = "maps/june/tents-8x3-medium-18446744073709551615"
+  with_tool(() => {
+    expect run_command("--height 3 --grade medium --seed 18446744073709551615 -o maps/june")
+      == CommandResult { stdout, stderr: "saved {name}-key.svg\nsaved {name}.svg\n" }
+    expect all_files().size == 2
+  })
+}
+
+test "a sheet whose puzzle isn't found leaves nothing behind" with scenarios {
+  with_tool(() => {
+    expect_failure(
+      "--width 2 --height 3 --grade expert --seed 1 --out sheets",
+      1,
+      "found no expert puzzle on so small a site. Try a larger one, or an easier grade.",
+    )
+  })
+}
+
 test "both saved sheets place their pictures in the way that SVG 1.1 has" with scenarios {
   stdout = """
     {hard_no_1}
