@@ -1,20 +1,18 @@
 import ./camper { can_finish }
 import ./model
 import ./puzzle { Line }
+import ./samples { made }
 
-type SmallSide = Int where 5 <= it <= 8
-
-fn made(width: Int, height: Int, grade: Grade, seed: u64) -> Edition {
-  make(Recipe { site: Site { width, height }, grade, seed }) else panic("no puzzle was made")
-}
+// The model and the camper are slow, so they need a small site.
+type JudgedSide = Int where 5 <= it <= 8
 
 fn shown_lines(puzzle: Puzzle) -> List<Line> {
   puzzle.site.lines().filter(line => puzzle.count(line) is not none)
 }
 
 test "a puzzle's key is its only answer" (
-  width: SmallSide,
-  height: SmallSide,
+  width: JudgedSide,
+  height: JudgedSide,
   grade: Grade,
   seed: u64,
 ) {
@@ -76,8 +74,8 @@ fn expect_grade(puzzle: Puzzle, grade: Grade) {
 }
 
 test "a camper finds each puzzle just as hard as its grade says" (
-  width: SmallSide,
-  height: SmallSide,
+  width: JudgedSide,
+  height: JudgedSide,
   grade: Grade,
   seed: u64,
 ) {
@@ -156,8 +154,8 @@ fn expect_only_needed_zeros(usual: Edition) {
 }
 
 test "a 0 is left out unless a camper needs it, and nothing else changes" (
-  width: SmallSide,
-  height: SmallSide,
+  width: JudgedSide,
+  height: JudgedSide,
   grade: Grade,
   seed: u64,
 ) {

@@ -1,18 +1,9 @@
-import ./maker { Grade }
 import ./paper { Paper }
-import ./puzzle { Site }
 import ./reading {
   attribute, elements, figures_of, grid_frame, number, page_size, pictured, read_puzzle, read_rope,
   words_of,
 }
-
-fn made(width: Int, height: Int, grade: Grade, seed: u64) -> Edition {
-  maker.make(Recipe { site: Site { width, height }, grade, seed }) else panic("no puzzle was made")
-}
-
-fn arranged(paper: Paper, editions: [Edition]) -> PageLayout {
-  page_layout.arrange(paper, editions.map(edition => edition.puzzle.site)) else panic("no fit")
-}
+import ./samples { arranged, made }
 
 fn both_pages(paper: Paper, editions: [Edition], name: Name? = none) -> [Text; 2] {
   layout = arranged(paper, editions)

@@ -1,8 +1,13 @@
 import ./model
 
-type SmallSide = Int where 2 <= it <= 9
+// The model is slow, but planting has no grade to meet, so it works on the tiniest site too.
+type PlantedSide = Int where 2 <= it <= 9
 
-test "a camp is the only answer to its puzzle" (width: SmallSide, height: SmallSide, seed: u32) {
+test "a camp is the only answer to its puzzle" (
+  width: PlantedSide,
+  height: PlantedSide,
+  seed: u32,
+) {
   var rng = random.new(seed)
   camp = plant(Site { width, height }, edit rng)
   model.expect_answer(camp.puzzle(), camp.tents())

@@ -1,11 +1,10 @@
 // A print shop's software may read only SVG 1.1. Chromium reads more, so test/visible.sh can't tell
 // whether a sheet keeps to that.
 import ./campground { Name }
-import ./maker { Grade, Recipe }
+import ./maker { Grade }
 import ./page
-import ./page_layout
 import ./paper { Paper }
-import ./puzzle { Site }
+import ./samples { SheetSide, arranged, made }
 import ./sheet
 
 // The part of SVG 1.1 that a sheet may use. Look a name up in that standard before you add it.
@@ -65,18 +64,15 @@ fn times_placed(elements: [Element], id: Str) -> Int {
   elements.count(element => element.attributes.get("xlink:href") == "#{id}")
 }
 
-type SmallSide = Int where 5 <= it <= 11
-
 test "both sheets keep to SVG 1.1, and place every tree and tent in it" (
-  width: SmallSide,
-  height: SmallSide,
+  width: SheetSide,
+  height: SheetSide,
   grade: Grade,
   seed: u64,
 ) {
-  recipe = Recipe { site: Site { width, height }, grade, seed }
-  edition = maker.make(recipe) else panic("no puzzle was made")
+  edition = made(width, height, grade, seed)
   for (svg, tents) in [
-    (sheet.draw_puzzle(recipe, edition.puzzle), 0),
+    (sheet.draw_puzzle(edition.recipe, edition.puzzle), 0),
     (sheet.draw_key(edition), edition.answer.tents().size),
   ] {
     elements = read_elements(svg)
@@ -88,12 +84,10 @@ test "both sheets keep to SVG 1.1, and place every tree and tent in it" (
 
 test "a page and its key keep to SVG 1.1 too" {
   name = each(none, Name.read("Pine Hollow"), Name.read("松の谷"))
-  recipe = Recipe { site: Site { width: 8, height: 8 }, grade: :hard, seed: 1 }
-  edition = maker.make(recipe) else panic("no puzzle was made")
-  layout = page_layout.arrange(Paper { width: 210, height: 297 }, [recipe.site, recipe.site])
-    else panic("they don't fit")
+  edition = made(8, 8, :hard, 1)
+  layout = arranged(Paper { width: 210, height: 297 }, [edition, edition])
   for (svg, tents) in [
-    (page.draw_puzzles(layout, name, List.filled(2, (recipe, edition.puzzle))), 0),
+    (page.draw_puzzles(layout, name, List.filled(2, (edition.recipe, edition.puzzle))), 0),
     (page.draw_key(layout, name, [edition, edition]), 26),
   ] {
     elements = read_elements(svg)

@@ -1,10 +1,10 @@
 // What's proved goes by rules.stet, but a camper has only the words on the sheet. So this solves a
 // puzzle by just the rules that its sheet states.
-import ./maker { Grade, Recipe }
+import ./maker { Grade }
 import ./page
-import ./page_layout
 import ./paper { Paper }
-import ./puzzle { Cell, Puzzle, Site }
+import ./puzzle { Cell, Puzzle }
+import ./samples { arranged, made }
 import ./sheet
 
 // If you reword one of these, check that the search below still does what it says.
@@ -63,27 +63,25 @@ fn have_own_tents(trees: [Cell], tents: [Cell]) -> Bool {
 }
 
 // The search tries a tent on every cell, so it needs a small site. These have all the grades.
-type SmallSide = Int where 3 <= it <= 5
+type SearchedSide = Int where 3 <= it <= 5
 
 test "the rules on a sheet allow its key, and nothing else" (
-  width: SmallSide,
-  height: SmallSide,
+  width: SearchedSide,
+  height: SearchedSide,
   grade: Grade,
   seed: u64,
 ) {
-  recipe = Recipe { site: Site { width, height }, grade, seed }
-  edition = maker.make(recipe) else panic("no puzzle was made")
+  edition = made(width, height, grade, seed)
   puzzle = edition.puzzle
-  rules = stated_rules(sheet.draw_puzzle(recipe, puzzle))
+  rules = stated_rules(sheet.draw_puzzle(edition.recipe, puzzle))
   free = puzzle.site.cells().filter(cell => not puzzle.trees.has(cell))
   expect allowed(rules, puzzle, free, []) == [Set.of(edition.answer.tents())]
 }
 
 test "a sheet and a page both state each rule once, and end with what a blank means" {
-  recipe = Recipe { site: Site { width: 5, height: 5 }, grade: :hard, seed: 1 }
-  puzzle = maker.make(recipe)?.puzzle else panic("no puzzle was made")
-  layout = page_layout.arrange(Paper { width: 210, height: 297 }, [recipe.site])
-    else panic("it doesn't fit")
-  expect stated_rules(page.draw_puzzles(layout, none, [(recipe, puzzle)])) == Rule.all
-  expect stated_rules(sheet.draw_puzzle(recipe, puzzle)) == Rule.all
+  edition = made(5, 5, :hard, 1)
+  puzzle = edition.puzzle
+  layout = arranged(Paper { width: 210, height: 297 }, [edition])
+  expect stated_rules(page.draw_puzzles(layout, none, [(edition.recipe, puzzle)])) == Rule.all
+  expect stated_rules(sheet.draw_puzzle(edition.recipe, puzzle)) == Rule.all
 }

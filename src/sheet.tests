@@ -4,16 +4,11 @@ import ./model
 import ./reading {
   attribute, elements, grid_frame, number, page_size, pictured, read_puzzle, read_rope,
 }
-
-type SmallSide = Int where 5 <= it <= 11
-
-fn made(width: Int, height: Int, grade: Grade, seed: u64) -> Edition {
-  maker.make(Recipe { site: Site { width, height }, grade, seed }) else panic("no puzzle was made")
-}
+import ./samples { SheetSide, made }
 
 test "a sheet shows its puzzle, and no tent" (
-  width: SmallSide,
-  height: SmallSide,
+  width: SheetSide,
+  height: SheetSide,
   grade: Grade,
   seed: u64,
 ) {
@@ -36,8 +31,8 @@ test "a sheet rules out a tent that has no tree" {
 }
 
 test "a key shows the same puzzle, with a rope from each tent to a tree of its own" (
-  width: SmallSide,
-  height: SmallSide,
+  width: SheetSide,
+  height: SheetSide,
   grade: Grade,
   seed: u64,
 ) {

@@ -1,9 +1,9 @@
 // Saving a single sheet and its key, and what --out's folder has to be.
 import server/scenarios { CommandResult, read_file, run_command, write_file }
 import ../main { all_files, expect_failure, hard_no_1, hard_no_7, with_tool }
-import ../maker { Grade, Recipe }
+import ../maker { Grade }
 import ../plain_text
-import ../puzzle { Site }
+import ../samples { made }
 import ../sheet
 
 test "--out saves the sheet and its key in a folder, which it makes" with scenarios {
@@ -97,8 +97,7 @@ test "a sheet with blanks in its margins says what they mean" with scenarios {
 
 test "a recipe's printout and sheets are its own, and replace older files" with scenarios {
   (grade, seed) = (each(Grade.all), each(u64(0), u64.max_value()))
-  recipe = Recipe { site: Site { width: 5, height: 7 }, grade, seed }
-  edition = maker.make(recipe) else panic("no puzzle was made")
+  edition = made(5, 7, grade, seed)
   name = "maps/tents-5x7-{grade.name}-{seed}"
   with_tool(() => {
     write_file("{name}.svg", "stale")
@@ -107,7 +106,7 @@ test "a recipe's printout and sheets are its own, and replace older files" with 
     expect result.exit_code == 0
     expect result.stdout
       == "5 by 7, {grade.name}, no. {seed}\n\n{plain_text.draw(edition.puzzle).trim_end()}\n"
-    expect read_file("{name}.svg") == sheet.draw_puzzle(recipe, edition.puzzle)
+    expect read_file("{name}.svg") == sheet.draw_puzzle(edition.recipe, edition.puzzle)
     expect read_file("{name}-key.svg") == sheet.draw_key(edition)
   })
 }
