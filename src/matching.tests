@@ -1,4 +1,4 @@
-import ./drawings { read_position }
+import ./text_positions { read_position }
 import ./marks { Mark }
 import ./puzzle { Puzzle }
 

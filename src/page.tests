@@ -1,5 +1,5 @@
 import ./paper { Paper }
-import ./reading {
+import ./svg_reading {
   attribute, elements, figures_of, grid_frame, number, page_size, pictured, read_puzzle, read_rope,
   words_of,
 }

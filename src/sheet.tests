@@ -1,7 +1,7 @@
 // These tests read a sheet back as a camper would, by where things lie on its grid.
 import ./maker { Grade }
 import ./model
-import ./reading {
+import ./svg_reading {
   attribute, elements, grid_frame, number, page_size, pictured, read_puzzle, read_rope,
 }
 import ./samples { SheetSide, made }

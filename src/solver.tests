@@ -1,6 +1,6 @@
 import random
 import ./camper { Skill }
-import ./drawings { draw_marks, read_position }
+import ./text_positions { draw_marks, read_position }
 import ./model
 import ./planting
 import ./puzzle { Site }

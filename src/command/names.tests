@@ -1,7 +1,7 @@
 // Which names --name takes, and how they reach the page.
 import server/scenarios { CommandResult, run_command }
 import ../main { expect_bad_option, hard_no_1, saved_files, with_tool }
-import ../reading { words_of }
+import ../svg_reading { words_of }
 
 const bad_name = "--name must have 1 to 40 characters, not all spaces or format characters, and none that's a control character or a line break, or that SVG can't hold"
 

@@ -5,7 +5,7 @@ import ../main {
 }
 import ../maker { Grade }
 import ../plain_text
-import ../reading { figures_of, read_puzzle }
+import ../svg_reading { figures_of, read_puzzle }
 
 test "zeros are shown without --no-zeros" with scenarios {
   with_tool(() => {

@@ -1,7 +1,7 @@
 // Putting puzzles on a page, with --paper and --also.
 import server/scenarios { CommandResult, read_file, run_command, write_file }
 import ../main { easy_no_42, expect_bad_option, expect_failure, saved_files, with_tool }
-import ../reading { figures_of, pictured, read_puzzle, words_of }
+import ../svg_reading { figures_of, pictured, read_puzzle, words_of }
 
 test "--paper shrinks the cells of a wide puzzle to fit" with scenarios {
   stdout = """

@@ -1,5 +1,6 @@
-// Lets a test draw a position, as in ["A T .  1", "_ . .  ?", "1 ? 0"]. T is a tree, A a tent, _ is
-// grass and a period is open. The counts are on the right and at the bottom, with ? for none.
+// Reads and writes a position as text, as in ["A T .  1", "_ . .  ?", "1 ? 0"]. T is a tree, A a
+// tent, _ is grass and a period is open. The counts are on the right and at the bottom, with ? for
+// none.
 import ./marks { Mark, Marks }
 import ./puzzle { Cell, Puzzle, Site }
 

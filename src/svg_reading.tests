@@ -1,4 +1,4 @@
-// Reads a drawing back as a camper would, by where things lie on its grid.
+// Reads an SVG sheet or page back as a camper would, by where things lie on its grid.
 import ./planting { Pitch }
 import ./puzzle { Cell, Puzzle, Site }
 
