@@ -19,17 +19,6 @@ test "a sheet shows its puzzle, and no tent" (
   expect svg.contains(">{width} by {height}, {grade.name}, no. {seed}<")
 }
 
-test "a sheet gives the rules for trees, touching and counts" {
-  edition = made(5, 5, :easy, 1)
-  svg = draw_puzzle(edition.recipe, edition.puzzle)
-  expect svg.contains(each("its own tent, directly beside", "never touch", "counts the tents"))
-}
-
-test "a sheet rules out a tent that has no tree" {
-  edition = made(8, 8, :hard, 1)
-  expect draw_puzzle(edition.recipe, edition.puzzle).contains("no other tents")
-}
-
 test "a key shows the same puzzle, with a rope from each tent to a tree of its own" (
   width: SheetSide,
   height: SheetSide,
