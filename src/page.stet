@@ -7,6 +7,7 @@ import ./page_layout { PageLayout, Rect, caption_height, margin, mm, puzzle_area
 import ./planting { Pitch }
 import ./puzzle { Puzzle }
 import ./sheet
+import ./wording
 
 // Type is sized so that it fits the narrowest paper in DejaVu Serif, a wide font that Linux falls
 // back on.
@@ -27,7 +28,7 @@ type Figure { recipe: Recipe, puzzle: Puzzle, pitches: List<Pitch> = [] }
 
 // This isn't given the answers, so the page can't give them away.
 pub fn draw_puzzles(layout: PageLayout, name: Name?, puzzles: [(Recipe, Puzzle)]) -> Text {
-  draw(layout, name, sheet.title, sheet.rules, puzzles.map(((recipe, puzzle)) => Figure {
+  draw(layout, name, wording.title, wording.rules, puzzles.map(((recipe, puzzle)) => Figure {
     recipe,
     puzzle,
   }))
@@ -38,7 +39,7 @@ pub fn draw_key(layout: PageLayout, name: Name?, editions: [Edition]) -> Text {
     Figure { recipe: edition.recipe, puzzle: edition.puzzle, pitches: edition.answer.pitches }
   })
 
-  draw(layout, name, "Key to {sheet.title}", sheet.key_notes, figures)
+  draw(layout, name, "Key to {wording.title}", wording.key_notes, figures)
 }
 
 fn draw(layout: PageLayout, name: Name?, title: Str, notes: [Text], figures: [Figure]) -> Text {

@@ -4,6 +4,7 @@ import ./svg_reading {
   words_of,
 }
 import ./samples { arranged, made }
+import ./wording
 
 fn both_pages(paper: Paper, editions: [Edition], name: Name? = none) -> [Text; 2] {
   layout = arranged(paper, editions)
@@ -80,9 +81,9 @@ test "each grid has the page's size of cell, and is centered in its block below 
 test "a key is headed as one, and has its notes in place of the rules" {
   [svg, key] = both_pages(Paper { width: 210, height: 297 }, family_mix(1))
   expect words_of(svg, "title") == ["A Tent for Every Tree"]
-  expect words_of(svg, "note") == sheet.rules
+  expect words_of(svg, "note") == wording.rules
   expect words_of(key, "title") == ["Key to A Tent for Every Tree"]
-  expect words_of(key, "note").join(" ").replace("&#39;", "'") == sheet.key_notes.join(" ")
+  expect words_of(key, "note").join(" ").replace("&#39;", "'") == wording.key_notes.join(" ")
 }
 
 test "no type is under 2.5 mm, even with the smallest cells and the longest caption and name" {

@@ -3,6 +3,7 @@ import markup
 import ./maker { Edition, Recipe }
 import ./planting { Pitch }
 import ./puzzle { Cell, Puzzle, Site }
+import ./wording
 
 const artwork: Html = embed "artwork.svg"
 
@@ -22,21 +23,6 @@ const ink = "#22382a"
 
 // Half of this lies outside the grid.
 pub const frame_thickness = 3
-
-pub const title = "A Tent for Every Tree"
-
-pub const rules: List<Text> = [
-  "Give each tree its own tent, directly beside it, above it or below it.",
-  "Pitch no other tents. Tents never touch each other, even at a corner.",
-  "Each number in the margin counts the tents in its row or column.",
-  "A line with no number may hold any number of tents.",
-]
-
-pub const key_notes: List<Text> = [
-  "A rope ties each tent to its tree.",
-  "If your tents stand where these do, you're right,",
-  "however you paired them with the trees.",
-]
 
 // Where the grid lies on the page.
 type Layout { site: Site, page_width: Int, page_height: Int, left: Int, top: Int }
@@ -77,13 +63,13 @@ fn Layout.millimeters(self) -> (Int, Int) {
 // This isn't given the answer, so the sheet can't give it away.
 pub fn draw_puzzle(recipe: Recipe, puzzle: Puzzle) -> Text {
   layout = Layout(puzzle.site)
-  page(layout, recipe.caption(), rules, figure(layout, puzzle, []))
+  page(layout, recipe.caption(), wording.rules, figure(layout, puzzle, []))
 }
 
 pub fn draw_key(edition: Edition) -> Text {
   layout = Layout(edition.puzzle.site)
   solved = figure(layout, edition.puzzle, edition.answer.pitches)
-  page(layout, "Key to {edition.recipe.caption()}", key_notes, solved)
+  page(layout, "Key to {edition.recipe.caption()}", wording.key_notes, solved)
 }
 
 // A puzzle as it's drawn on its sheet, but scaled, and with its grid's corner at this point.
@@ -112,7 +98,7 @@ fn page(layout: Layout, caption: Str, notes: [Text], drawing: Html) -> Text {
   }
 
   body: Html = """
-    <text x="{middle}" y="68" font-size="38" font-weight="bold">{title}</text>
+    <text x="{middle}" y="68" font-size="38" font-weight="bold">{wording.title}</text>
     <text x="{middle}" y="100" font-size="18" font-style="italic">{caption}</text>
     {drawing}{footer}
     """
