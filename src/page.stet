@@ -2,11 +2,11 @@
 import markup
 import unicode
 import ./campground { Name }
+import ./drawing { Grid }
 import ./maker { Edition, Recipe }
 import ./page_layout { PageLayout, Rect, caption_height, margin, mm, puzzle_area }
 import ./planting { Pitch }
-import ./puzzle { Puzzle }
-import ./sheet
+import ./puzzle { Puzzle, Site }
 import ./wording
 
 // Type is sized so that it fits the narrowest paper in DejaVu Serif, a wide font that Linux falls
@@ -62,7 +62,7 @@ fn draw(layout: PageLayout, name: Name?, title: Str, notes: [Text], figures: [Fi
 
   // Otherwise a screen may round each letter's width up to a whole pixel.
   body: Html = "<g text-rendering='geometricPrecision'>\n{parts}</g>\n"
-  sheet.document((width, height), (width * mm, height * mm), body)
+  drawing.document((width, height), (width * mm, height * mm), body)
 }
 
 fn title_line(area: Rect, title: Str) -> Html {
@@ -110,10 +110,20 @@ fn draw_figure(figure: Figure, block: Rect, cell_mm: Int) -> Html {
   centered_left = block.middle() - (figure.puzzle.site.width + 1) * cell_mm * mm / 2
 
   // A block may touch the margin, so the frame is kept inside it. The counts can spare the room.
-  left = max(centered_left, block.left + (sheet.frame_thickness * cell_mm).ceil_div(2))
+  left = max(centered_left, block.left + (drawing.frame_thickness * cell_mm).ceil_div(2))
   top = block.top + caption_height
-  drawing = sheet.placed_figure(figure.puzzle, figure.pitches, left, top, scale: cell_mm)
-  "{caption(figure.recipe, block)}{drawing}"
+  grid = unscaled_grid(figure.puzzle.site)
+  (across, down) = (left - grid.left * cell_mm, top - grid.top * cell_mm)
+  unscaled = drawing.figure(grid, figure.puzzle, figure.pitches)
+  placed: Html = "<g transform='translate({across} {down}) scale({cell_mm})'>\n{unscaled}</g>\n"
+  "{caption(figure.recipe, block)}{placed}"
+}
+
+// Where a figure is drawn before it's scaled and moved to its block. Any corner would look the
+// same, but pages have always been saved with this one, and a command can be repeated only if it
+// saves the same bytes.
+fn unscaled_grid(site: Site) -> Grid {
+  Grid { site, left: max(300 - 30 * site.width, 70), top: 130 }
 }
 
 fn caption(recipe: Recipe, block: Rect) -> Html {

@@ -68,7 +68,7 @@ test "each grid has the page's size of cell, and is centered in its block below 
       width = scale * number(attribute(frame, "width"))
       expect width == editions[at].puzzle.site.width * cell
       expect down + scale * number(attribute(frame, "y")) == block.top + 8 * mm
-      expect 2 * (left - block.left) >= scale * sheet.frame_thickness
+      expect 2 * (left - block.left) >= scale * drawing.frame_thickness
       expect 0 <= left + (width + cell) / 2 - block.middle() <= mm / 2
 
       words = elements(svg, "class='caption'")[at]

@@ -1,11 +1,12 @@
 // Chooses the size of a page's cells, and where each puzzle goes.
+import ./drawing
 import ./page_rules { block_height, block_width, fits, last_band }
 import ./paper { Paper }
 import ./puzzle { Site }
 
-// A page is measured in sixtieths of a millimeter. A cell is drawn 60 units wide, so scaling that
-// drawing by 9 gives a cell of 9 mm.
-pub const mm = 60
+// A page has as many units to a millimeter as a figure has to a cell. So scaling a figure by 9
+// gives it cells of 9 mm.
+pub const mm = drawing.cell_size
 
 pub const margin = 10 * mm
 pub const caption_height = 8 * mm

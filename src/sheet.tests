@@ -45,7 +45,7 @@ test "both sheets show a count of two digits in full" {
   expect read_puzzle(draw_key(edition)) == puzzle
 }
 
-// Up to 7 columns, the words set the page's width, and after that the grid does.
+// Up to 7 columns, the words set the sheet's width, and after that the grid does.
 fn both_sheets() -> List<Text> {
   edition = made(each(2, 7, 8, 21), each(2, 13), :easy, 1)
   [draw_puzzle(edition.recipe, edition.puzzle), draw_key(edition)]
@@ -61,7 +61,7 @@ test "a cell prints 12 mm square" {
   }
 }
 
-test "every picture and count has a whole cell's room on the page" {
+test "every picture and count has a whole cell's room on the sheet" {
   for svg in both_sheets() {
     (width, height) = page_size(svg)
     for element in elements(svg, "<use") + elements(svg, "class='count'") {
