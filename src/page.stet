@@ -18,7 +18,7 @@ const note_size = 32 * mm / 10
 const note_spacing = 46 * mm / 10
 
 // Widths in that font, in percent of the type's size: the most that a caption's characters average,
-// the widest character that `is_familiar`, and a usual one that takes a column of a terminal.
+// the widest character that `is_common`, and a usual one that takes a column of a terminal.
 const caption_char_width = 58
 const widest_char_width = 120
 const column_width = 55
@@ -73,7 +73,7 @@ fn title_line(area: Rect, title: Str) -> Html {
 fn name_line(area: Rect, name: Str) -> Html {
   size = min(max_name_size, size_to_fill(area, name, widest_char_width))
   (x, y) = (area.middle(), area.top - 4 * mm)
-  if name.chars.all(is_familiar) {
+  if name.chars.all(is_common) {
     return "<text class='name' x='{x}' y='{y}' font-size='{size}' xml:space='preserve'>{name}</text>\n"
   }
 
@@ -88,7 +88,8 @@ fn name_line(area: Rect, name: Str) -> Html {
     """
 }
 
-table is_familiar(char: Char) -> Bool {
+// README.md lists these for users.
+table is_common(char: Char) -> Bool {
   ' '..='\u{17f}'         => true  // Latin
   '\u{1a0}'..='\u{1a1}'   => true  // Vietnamese O with a horn
   '\u{1af}'..='\u{1b0}'   => true  // Vietnamese U with a horn

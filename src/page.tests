@@ -1,6 +1,6 @@
 import ./paper { Paper }
 import ./svg_reading {
-  attribute, elements, figures_of, grid_frame, number, page_size, pictured, read_puzzle, read_rope,
+  attribute, elements, figures_of, grid_frame, number, view_size, pictured, read_puzzle, read_rope,
   words_of,
 }
 import ./samples { arranged, made }
@@ -52,7 +52,7 @@ test "a page is exactly its paper's size" {
     root = elements(svg, "<svg")[0]
     expect attribute(root, "width") == "{paper.width}mm"
     expect attribute(root, "height") == "{paper.height}mm"
-    expect page_size(svg) == (paper.width * mm, paper.height * mm)
+    expect view_size(svg) == (paper.width * mm, paper.height * mm)
   }
 }
 
@@ -125,10 +125,10 @@ test "a name of common characters is set just as a plain one is, and any other i
   plain = both_pages(paper, editions, Name.read("Camp X"))
   for code in first - 1..=last + 1 {
     typed = "Camp {Char.of(u32(code)) else panic("no such character")}"
-    is_common = first <= code <= last
-    if not is_common and Name.read(typed) is none { continue }
+    is_listed = first <= code <= last
+    if not is_listed and Name.read(typed) is none { continue }
     for at, svg in both_pages(paper, editions, Name.read(typed)) {
-      if is_common {
+      if is_listed {
         expect svg == plain[at].replace("Camp X", typed)
       } else {
         expect svg.contains(" textLength=") and svg.contains(" clip-path=")

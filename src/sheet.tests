@@ -2,7 +2,7 @@
 import ./maker { Grade }
 import ./model
 import ./svg_reading {
-  attribute, elements, grid_frame, number, page_size, pictured, read_puzzle, read_rope,
+  attribute, elements, grid_frame, number, view_size, pictured, read_puzzle, read_rope,
 }
 import ./samples { SheetSide, made }
 
@@ -53,7 +53,7 @@ fn both_sheets() -> List<Text> {
 
 test "a cell prints 12 mm square" {
   for svg in both_sheets() {
-    (width, height) = page_size(svg)
+    (width, height) = view_size(svg)
     for (name, units) in [("width", width), ("height", height)] {
       length = attribute(elements(svg, "<svg")[0], name)
       expect length.ends_with("mm") and number(length.trim_suffix("mm")) * 60 == 12 * units
@@ -63,7 +63,7 @@ test "a cell prints 12 mm square" {
 
 test "every picture and count has a whole cell's room on the sheet" {
   for svg in both_sheets() {
-    (width, height) = page_size(svg)
+    (width, height) = view_size(svg)
     for element in elements(svg, "<use") + elements(svg, "class='count'") {
       expect 30 <= number(attribute(element, "x")) <= width - 30
       expect 30 <= number(attribute(element, "y")) <= height - 30
@@ -73,7 +73,7 @@ test "every picture and count has a whole cell's room on the sheet" {
 
 test "a sheet leaves 6.8 mm under its last line" {
   for svg in both_sheets() {
-    height = page_size(svg).1
+    height = view_size(svg).1
     expect elements(svg, "<text").all(words => height - number(attribute(words, "y")) >= 34)
   }
 }

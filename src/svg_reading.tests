@@ -61,10 +61,10 @@ pub fn read_rope(svg: Str, element: Str) -> Pitch {
   Pitch { tent: cell_at(svg, steps[1], steps[2]), tree: cell_at(svg, steps[6], steps[7]) }
 }
 
-// The width and height, in the units that everything on the page is placed by.
-pub fn page_size(svg: Str) -> (Int, Int) {
+// The width and height, in the units that everything in the file is placed by.
+pub fn view_size(svg: Str) -> (Int, Int) {
   view_box = attribute(elements(svg, "<svg")[0], "viewBox")
-  ["0", "0", width, height] = view_box.words().list() else panic("the page is at {view_box}")
+  ["0", "0", width, height] = view_box.words().list() else panic("the view is at {view_box}")
   (number(width), number(height))
 }
 

@@ -4,7 +4,7 @@
 const cellSize = 60;
 const pixelsPerMm = 5;
 
-// The sheets are drawn with this much room around them, to show what runs off the page.
+// The sheets are drawn with this much room around them, to show what runs off their edges.
 const border = 100;
 
 // The least difference in gray, out of 255, that counts. Site maps are often printed without color.
@@ -137,13 +137,13 @@ function inspect(name, source) {
   const things = Object.entries(leastPixels).flatMap(([selector, least]) =>
     [...svg.querySelectorAll(selector)].map(element => ({ element, least, without: imageOf(svg, [element]) })));
   const [whole, blank] = [imageOf(svg), imageOf(svg, [...svg.children])];
-  const page = { left: 0, top: 0, right: svg.viewBox.baseVal.width, bottom: svg.viewBox.baseVal.height };
+  const edges = { left: 0, top: 0, right: svg.viewBox.baseVal.width, bottom: svg.viewBox.baseVal.height };
   const grid = boxOf(svg.querySelector("rect[rx]"));
 
   return () => {
     const faults = [], sheet = onWhitePaper(whole), taken = [grid];
     const ink = difference(sheet, onWhitePaper(blank));
-    if (!ink.every(pixel => has(page, pixel))) faults.push("runs off the page");
+    if (!ink.every(pixel => has(edges, pixel))) faults.push("runs off the sheet");
 
     for (const { element, least, without } of things) {
       const pixels = difference(sheet, onWhitePaper(without));

@@ -7,7 +7,7 @@ browser=$(command -v chromium || command -v chromium-browser || command -v googl
   exit 0
 }
 
-# The narrowest page with the longest caption, and a page that its grid fills.
+# The narrowest sheet with the longest caption, and a sheet that its grid fills.
 "$PROGRAM" --width 2 --height 7 --grade medium --seed 18446744073709551615 --out sheets > /dev/null
 "$PROGRAM" --width 8 --height 6 --grade easy --seed 1 --out sheets > /dev/null
 
