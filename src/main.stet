@@ -89,7 +89,7 @@ claim before plain_text.draw(_, tents) {
 }
 
 // Zeros are left out only on request, and then for every puzzle of the run.
-claim before maker.make_to_print(_, no_zeros) {
+claim before maker.make_with_or_without_zeros(_, no_zeros) {
   any cli.read<Options>(_, _, _, _, _) returned options { no_zeros == options.no_zeros }
 }
 

@@ -69,9 +69,8 @@ pub fn make(recipe: Recipe) -> Edition? {
   none
 }
 
-// The edition as it's printed. Zeros go only once it's made, so they can't change which camp it
-// has.
-pub fn make_to_print(recipe: Recipe, no_zeros: Bool) -> Edition? {
+// Zeros go only once the edition is made, so they can't change which camp it has.
+pub fn make_with_or_without_zeros(recipe: Recipe, no_zeros: Bool) -> Edition? {
   claim if not no_zeros { result == make(recipe) }
   claim (result is none) == (make(recipe) is none)
   claim if result is some(edition) and make(recipe) is some(made) {

@@ -132,7 +132,7 @@ fn with_every_zero_erased(usual: Puzzle) -> Puzzle {
 }
 
 fn made_without_zeros(usual: Edition) -> Edition {
-  make_to_print(usual.recipe, no_zeros: true) else panic("no puzzle was made")
+  make_with_or_without_zeros(usual.recipe, no_zeros: true) else panic("no puzzle was made")
 }
 
 table skill_for(grade: Grade) -> camper.Skill {

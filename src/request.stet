@@ -13,17 +13,17 @@ pub data Request { site: Site, grade: Grade, seed: u64? }
 
 // Makes the puzzle to print. Returns none as soon as a number gives no puzzle.
 pub fn Request.fulfill(self, no_zeros: Bool) -> Edition? {
-  claim last maker.make_to_print returned made and made == result
+  claim last maker.make_with_or_without_zeros returned made and made == result
   claim if result is some(edition) {
-    result == maker.make_to_print(edition.recipe, no_zeros)
+    result == maker.make_with_or_without_zeros(edition.recipe, no_zeros)
       and edition.recipe.site == @site
       and edition.recipe.grade == @grade
       and (@seed is none or @seed == edition.recipe.seed)
   }
 
   // A number is passed over only for a 0.
-  claim before maker.make_to_print {
-    every maker.make_to_print returned made {
+  claim before maker.make_with_or_without_zeros {
+    every maker.make_with_or_without_zeros returned made {
       made is some(edition) and not shows_no_zero(edition.puzzle)
     }
   }
@@ -36,7 +36,7 @@ pub fn Request.fulfill(self, no_zeros: Bool) -> Edition? {
 
   var tries_left = if no_zeros and @seed is none { max_seed_tries } else { 1 }
   loop {
-    edition = try maker.make_to_print(@pick_recipe(), no_zeros)
+    edition = try maker.make_with_or_without_zeros(@pick_recipe(), no_zeros)
     tries_left -= 1
     if tries_left == 0 or not edition.puzzle.shows_zero() { return edition }
   }
