@@ -7,7 +7,7 @@ import ./page_layout { PageLayout, min_cell_mm }
 import ./paper { Paper }
 import ./plain_text
 import ./puzzle { Side, Site, max_side, min_side }
-import ./request { Request }
+import ./request { Request, label }
 import ./saving
 import ./sheet
 
@@ -207,7 +207,7 @@ fn mention_kept_zeros(editions: [Edition]) {
   for edition in editions {
     if not edition.puzzle.shows_zero() { continue }
     Log.line(
-      "tents: {edition.recipe.label()} keeps each 0 that's needed to solve it at its grade. For a puzzle with no 0, try another number."
+      "tents: {label(edition.recipe)} keeps each 0 that's needed to solve it at its grade. For a puzzle with no 0, try another number."
     )
   }
 }
@@ -215,7 +215,7 @@ fn mention_kept_zeros(editions: [Edition]) {
 // The files are named for their recipe, so they never replace another puzzle's.
 fn save_sheets(folder: Path, edition: Edition, suffix: Str) {
   recipe = edition.recipe
-  name = "tents-{recipe.label()}{suffix}"
+  name = "tents-{label(recipe)}{suffix}"
   io.make_folders(folder)
 
   // The key goes first, so that a failure can't leave a puzzle without one.
@@ -227,7 +227,7 @@ fn save_pages(folder: Path, layout: PageLayout, name: Name?, editions: [Edition]
   // Nothing that's already there is changed, even if another run has only just saved it.
   claim never uses files except [files.read, io.make_folders, io.save_new]
 
-  labels = editions.map(edition => edition.recipe.label())
+  labels = editions.map(edition => label(edition.recipe))
   stem = "tents-page-{layout.paper}-{labels.join("+")}{suffix}"
   puzzles = editions.map(edition => (edition.recipe, edition.puzzle))
   files = [

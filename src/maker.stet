@@ -29,9 +29,6 @@ pub fn Recipe.caption(self) -> Text {
   "{@site.width} by {@site.height}, {@grade.name}, no. {@seed}"
 }
 
-// The recipe as it's written in a file's name.
-pub fn Recipe.label(self) -> Text { "{@site.width}x{@site.height}-{@grade.name}-{@seed}" }
-
 pub data Edition { recipe: Recipe, puzzle: Puzzle, answer: Camp }
 
 // Returns none if no camp that it tried was hard enough for the grade.

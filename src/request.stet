@@ -46,6 +46,11 @@ fn Request.pick_recipe(self) -> Recipe {
   Recipe { site: @site, grade: @grade, seed: @seed else u64(Random.below(fresh_seed_count)) }
 }
 
+// Files and messages name a puzzle just as --also would ask for it, such as 6x5-easy-42.
+pub fn label(recipe: Recipe) -> Text {
+  "{Request { site: recipe.site, grade: recipe.grade, seed: recipe.seed }}"
+}
+
 pub Request is Shown {
   fn text(self) -> Text {
     kind = "{@site.width}x{@site.height}-{@grade.name}"
