@@ -1,6 +1,6 @@
 // The SVG that sheets and pages share: a puzzle's figure, and the file around it.
 import markup
-import ./planting { Pitch }
+import ./planting { Camp, Pitch }
 import ./puzzle { Cell, Puzzle, Site }
 
 const artwork: Html = embed "artwork.svg"
@@ -20,12 +20,13 @@ pub fn Grid.center(self, cell: Cell) -> (Int, Int) {
   (@left + cell.column * cell_size + cell_size / 2, @top + cell.row * cell_size + cell_size / 2)
 }
 
-// Pass no pitches to draw the unsolved puzzle.
-pub fn figure(grid: Grid, puzzle: Puzzle, pitches: [Pitch]) -> Html {
-  trees = pictures(grid, "tree", puzzle.trees)
-  tents = pictures(grid, "tent", pitches.map(pitch => pitch.tent))
-  ropes = pitches.map(pitch => rope(grid, pitch))
-  "{empty_grid(grid)}{counts(grid, puzzle)}{trees}{tents}{ropes}"
+pub fn figure(grid: Grid, puzzle: Puzzle) -> Html {
+  "{empty_grid(grid)}{counts(grid, puzzle)}{pictures(grid, "tree", puzzle.trees)}"
+}
+
+pub fn key_figure(grid: Grid, puzzle: Puzzle, answer: Camp) -> Html {
+  ropes = answer.pitches.map(pitch => rope(grid, pitch))
+  "{figure(grid, puzzle)}{pictures(grid, "tent", answer.tents())}{ropes}"
 }
 
 // An SVG file, with its size on paper and in the units that its body is placed by.

@@ -13,9 +13,9 @@ import ./sheet
 
 // Only what `fulfill` returned is drawn, and never a puzzle that it passed over. Where each drawing
 // goes is only tested.
-claim before sheet.draw_puzzle(recipe, puzzle) {
+claim before sheet.draw_puzzle(shown) {
   any Request.fulfill returned made {
-    made is some(edition) and recipe == edition.recipe and puzzle == edition.puzzle
+    made is some(edition) and shown.recipe == edition.recipe and shown.puzzle == edition.puzzle
   }
 }
 
@@ -24,7 +24,7 @@ claim before sheet.draw_key(edition) { Request.fulfill returned some(edition) }
 claim before page.draw_puzzles(_, _, puzzles) {
   every shown in puzzles {
     any Request.fulfill returned made {
-      made is some(edition) and shown == (edition.recipe, edition.puzzle)
+      made is some(edition) and shown.recipe == edition.recipe and shown.puzzle == edition.puzzle
     }
   }
 }
@@ -214,13 +214,12 @@ fn mention_kept_zeros(editions: [Edition]) {
 
 // The files are named for their recipe, so they never replace another puzzle's.
 fn save_sheets(folder: Path, edition: Edition, suffix: Str) {
-  recipe = edition.recipe
-  name = "tents-{label(recipe)}{suffix}"
+  name = "tents-{label(edition.recipe)}{suffix}"
   io.make_folders(folder)
 
   // The key goes first, so that a failure can't leave a puzzle without one.
   save_sheet("{folder}/{name}-key.svg", sheet.draw_key(edition))
-  save_sheet("{folder}/{name}.svg", sheet.draw_puzzle(recipe, edition.puzzle))
+  save_sheet("{folder}/{name}.svg", sheet.draw_puzzle(edition.unsolved()))
 }
 
 fn save_pages(folder: Path, layout: PageLayout, name: Name?, editions: [Edition], suffix: Str) {
@@ -229,7 +228,7 @@ fn save_pages(folder: Path, layout: PageLayout, name: Name?, editions: [Edition]
 
   labels = editions.map(edition => label(edition.recipe))
   stem = "tents-page-{layout.paper}-{labels.join("+")}{suffix}"
-  puzzles = editions.map(edition => (edition.recipe, edition.puzzle))
+  puzzles = editions.map(edition => edition.unsolved())
   files = [
     ("{stem}-key.svg", page.draw_key(layout, name, editions)),
     ("{stem}.svg", page.draw_puzzles(layout, name, puzzles)),

@@ -31,6 +31,11 @@ pub fn Recipe.caption(self) -> Text {
 
 pub data Edition { recipe: Recipe, puzzle: Puzzle, answer: Camp }
 
+// An edition without its answer. What's drawn from just this can't give the answer away.
+pub data Unsolved { recipe: Recipe, puzzle: Puzzle }
+
+pub fn Edition.unsolved(self) -> Unsolved { Unsolved { recipe: @recipe, puzzle: @puzzle } }
+
 // Returns none if no camp that it tried was hard enough for the grade.
 pub fn make(recipe: Recipe) -> Edition? {
   claim if result is some(edition) {

@@ -3,10 +3,9 @@ import markup
 import unicode
 import ./campground { Name }
 import ./drawing { Grid }
-import ./maker { Edition, Recipe }
+import ./maker { Edition, Recipe, Unsolved }
 import ./page_layout { PageLayout, Rect, caption_height, margin, mm, puzzle_area }
-import ./planting { Pitch }
-import ./puzzle { Puzzle, Site }
+import ./puzzle { Site }
 import ./wording
 
 // Type is sized so that it fits the narrowest paper in DejaVu Serif, a wide font that Linux falls
@@ -23,36 +22,38 @@ const caption_char_width = 58
 const widest_char_width = 120
 const column_width = 55
 
-// What's drawn in a block.
-type Figure { recipe: Recipe, puzzle: Puzzle, pitches: List<Pitch> = [] }
+pub fn draw_puzzles(layout: PageLayout, name: Name?, puzzles: [Unsolved]) -> Text {
+  var blocks = List<Html>()
+  for at, unsolved in puzzles {
+    grid = unscaled_grid(unsolved.puzzle.site)
+    figure = drawing.figure(grid, unsolved.puzzle)
+    block = layout.blocks[at]
+    blocks.push("{caption(unsolved.recipe, block)}{placed(figure, grid, block, layout.cell_mm)}")
+  }
 
-// This isn't given the answers, so the page can't give them away.
-pub fn draw_puzzles(layout: PageLayout, name: Name?, puzzles: [(Recipe, Puzzle)]) -> Text {
-  draw(layout, name, wording.title, wording.rules, puzzles.map(((recipe, puzzle)) => Figure {
-    recipe,
-    puzzle,
-  }))
+  draw(layout, name, wording.title, wording.rules, blocks)
 }
 
 pub fn draw_key(layout: PageLayout, name: Name?, editions: [Edition]) -> Text {
-  figures = editions.map(edition => {
-    Figure { recipe: edition.recipe, puzzle: edition.puzzle, pitches: edition.answer.pitches }
-  })
+  var blocks = List<Html>()
+  for at, edition in editions {
+    grid = unscaled_grid(edition.puzzle.site)
+    figure = drawing.key_figure(grid, edition.puzzle, edition.answer)
+    block = layout.blocks[at]
+    blocks.push("{caption(edition.recipe, block)}{placed(figure, grid, block, layout.cell_mm)}")
+  }
 
-  draw(layout, name, "Key to {wording.title}", wording.key_notes, figures)
+  draw(layout, name, "Key to {wording.title}", wording.key_notes, blocks)
 }
 
-fn draw(layout: PageLayout, name: Name?, title: Str, notes: [Text], figures: [Figure]) -> Text {
-  require figures.size == layout.blocks.size
+fn draw(layout: PageLayout, name: Name?, title: Str, notes: [Text], blocks: [Html]) -> Text {
+  require blocks.size == layout.blocks.size
 
   (width, height) = (layout.paper.width, layout.paper.height)
   area = puzzle_area(layout.paper)
   var parts: List<Html> = [title_line(area, title)]
   if name is some(given) { parts.push(name_line(area, "{given}")) }
-  for at, figure in figures {
-    parts.push(draw_figure(figure, layout.blocks[at], layout.cell_mm))
-  }
-
+  parts.extend(blocks)
   for at, note in notes {
     y = area.bottom + (at + 1) * note_spacing
     parts.push(
@@ -107,17 +108,15 @@ fn size_to_fill(room: Rect, words: Str, char_width: Int) -> Int {
   100 * room.width() / (words.char_count() * char_width)
 }
 
-fn draw_figure(figure: Figure, block: Rect, cell_mm: Int) -> Html {
-  centered_left = block.middle() - (figure.puzzle.site.width + 1) * cell_mm * mm / 2
+// Scales a figure that was drawn on this grid, and moves it to its block.
+fn placed(figure: Html, grid: Grid, block: Rect, cell_mm: Int) -> Html {
+  centered_left = block.middle() - (grid.site.width + 1) * cell_mm * mm / 2
 
   // A block may touch the margin, so the frame is kept inside it. The counts can spare the room.
   left = max(centered_left, block.left + (drawing.frame_thickness * cell_mm).ceil_div(2))
   top = block.top + caption_height
-  grid = unscaled_grid(figure.puzzle.site)
   (across, down) = (left - grid.left * cell_mm, top - grid.top * cell_mm)
-  unscaled = drawing.figure(grid, figure.puzzle, figure.pitches)
-  placed: Html = "<g transform='translate({across} {down}) scale({cell_mm})'>\n{unscaled}</g>\n"
-  "{caption(figure.recipe, block)}{placed}"
+  "<g transform='translate({across} {down}) scale({cell_mm})'>\n{figure}</g>\n"
 }
 
 // Where a figure is drawn before it's scaled and moved to its block. Any corner would look the

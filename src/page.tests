@@ -8,7 +8,7 @@ import ./wording
 
 fn both_pages(paper: Paper, editions: [Edition], name: Name? = none) -> [Text; 2] {
   layout = arranged(paper, editions)
-  puzzles = editions.map(edition => (edition.recipe, edition.puzzle))
+  puzzles = editions.map(edition => edition.unsolved())
   [draw_puzzles(layout, name, puzzles), draw_key(layout, name, editions)]
 }
 

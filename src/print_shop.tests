@@ -72,7 +72,7 @@ test "both sheets keep to SVG 1.1, and place every tree and tent in it" (
 ) {
   edition = made(width, height, grade, seed)
   for (svg, tents) in [
-    (sheet.draw_puzzle(edition.recipe, edition.puzzle), 0),
+    (sheet.draw_puzzle(edition.unsolved()), 0),
     (sheet.draw_key(edition), edition.answer.tents().size),
   ] {
     elements = read_elements(svg)
@@ -87,7 +87,7 @@ test "a page and its key keep to SVG 1.1 too" {
   edition = made(8, 8, :hard, 1)
   layout = arranged(Paper { width: 210, height: 297 }, [edition, edition])
   for (svg, tents) in [
-    (page.draw_puzzles(layout, name, List.filled(2, (edition.recipe, edition.puzzle))), 0),
+    (page.draw_puzzles(layout, name, List.filled(2, edition.unsolved())), 0),
     (page.draw_key(layout, name, [edition, edition]), 26),
   ] {
     elements = read_elements(svg)

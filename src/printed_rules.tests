@@ -73,15 +73,14 @@ test "the rules on a sheet allow its key, and nothing else" (
 ) {
   edition = made(width, height, grade, seed)
   puzzle = edition.puzzle
-  rules = stated_rules(sheet.draw_puzzle(edition.recipe, puzzle))
+  rules = stated_rules(sheet.draw_puzzle(edition.unsolved()))
   free = puzzle.site.cells().filter(cell => not puzzle.trees.has(cell))
   expect allowed(rules, puzzle, free, []) == [Set.of(edition.answer.tents())]
 }
 
 test "a sheet and a page both state each rule once, and end with what a blank means" {
   edition = made(5, 5, :hard, 1)
-  puzzle = edition.puzzle
   layout = arranged(Paper { width: 210, height: 297 }, [edition])
-  expect stated_rules(page.draw_puzzles(layout, none, [(edition.recipe, puzzle)])) == Rule.all
-  expect stated_rules(sheet.draw_puzzle(edition.recipe, puzzle)) == Rule.all
+  expect stated_rules(page.draw_puzzles(layout, none, [edition.unsolved()])) == Rule.all
+  expect stated_rules(sheet.draw_puzzle(edition.unsolved())) == Rule.all
 }

@@ -1,8 +1,8 @@
 // Draws one puzzle on a sheet that's sized to fit it, and its key on another.
 import markup
 import ./drawing { Grid, cell_size }
-import ./maker { Edition, Recipe }
-import ./puzzle { Cell, Puzzle, Site }
+import ./maker { Edition, Unsolved }
+import ./puzzle { Cell, Site }
 import ./wording
 
 // A cell prints 12 mm wide, which is room enough for a pencil.
@@ -49,15 +49,15 @@ fn SheetLayout.millimeters(self) -> (Int, Int) {
   (@width / units_per_mm, @height / units_per_mm)
 }
 
-// This isn't given the answer, so the sheet can't give it away.
-pub fn draw_puzzle(recipe: Recipe, puzzle: Puzzle) -> Text {
-  layout = SheetLayout(puzzle.site)
-  draw(layout, recipe.caption(), wording.rules, drawing.figure(layout.grid, puzzle, []))
+pub fn draw_puzzle(unsolved: Unsolved) -> Text {
+  layout = SheetLayout(unsolved.puzzle.site)
+  figure = drawing.figure(layout.grid, unsolved.puzzle)
+  draw(layout, unsolved.recipe.caption(), wording.rules, figure)
 }
 
 pub fn draw_key(edition: Edition) -> Text {
   layout = SheetLayout(edition.puzzle.site)
-  figure = drawing.figure(layout.grid, edition.puzzle, edition.answer.pitches)
+  figure = drawing.key_figure(layout.grid, edition.puzzle, edition.answer)
   draw(layout, "Key to {edition.recipe.caption()}", wording.key_notes, figure)
 }
 

@@ -13,7 +13,7 @@ test "a sheet shows its puzzle, and no tent" (
   seed: u64,
 ) {
   edition = made(width, height, grade, seed)
-  svg = draw_puzzle(edition.recipe, edition.puzzle)
+  svg = draw_puzzle(edition.unsolved())
   expect read_puzzle(svg) == edition.puzzle
   expect elements(svg, "<use").size == edition.puzzle.trees.size
   expect svg.contains(">{width} by {height}, {grade.name}, no. {seed}<")
@@ -41,14 +41,14 @@ test "both sheets show a count of two digits in full" {
   edition = made(width, height, :easy, 1)
   puzzle = edition.puzzle
   expect puzzle.site.lines().any(line => puzzle.count(line) is some(count) and count >= 10)
-  expect read_puzzle(draw_puzzle(edition.recipe, puzzle)) == puzzle
+  expect read_puzzle(draw_puzzle(edition.unsolved())) == puzzle
   expect read_puzzle(draw_key(edition)) == puzzle
 }
 
 // Up to 7 columns, the words set the sheet's width, and after that the grid does.
 fn both_sheets() -> List<Text> {
   edition = made(each(2, 7, 8, 21), each(2, 13), :easy, 1)
-  [draw_puzzle(edition.recipe, edition.puzzle), draw_key(edition)]
+  [draw_puzzle(edition.unsolved()), draw_key(edition)]
 }
 
 test "a cell prints 12 mm square" {

@@ -106,7 +106,7 @@ test "a recipe's printout and sheets are its own, and replace older files" with 
     expect result.exit_code == 0
     expect result.stdout
       == "5 by 7, {grade.name}, no. {seed}\n\n{plain_text.draw(edition.puzzle).trim_end()}\n"
-    expect read_file("{name}.svg") == sheet.draw_puzzle(edition.recipe, edition.puzzle)
+    expect read_file("{name}.svg") == sheet.draw_puzzle(edition.unsolved())
     expect read_file("{name}-key.svg") == sheet.draw_key(edition)
   })
 }
