@@ -3,7 +3,7 @@ import io
 import ./campground { Name }
 import ./maker { Edition, Grade, Recipe }
 import ./page
-import ./page_layout { PageLayout, min_cell_mm }
+import ./page_layout { min_cell_mm }
 import ./paper { Paper }
 import ./plain_text
 import ./puzzle { Side, Site, max_side, min_side }
@@ -34,7 +34,7 @@ claim before page.draw_key(_, _, editions) {
 }
 
 // A page is drawn by the layout that was found for its puzzles, in their order.
-claim before save_pages(_, layout, _, editions, _) {
+claim before saving.save_page_and_key(_, layout, _, editions, _) {
   any page_layout.arrange(_, sites) returned found {
     found == layout and sites == editions.map(edition => edition.puzzle.site)
   }
@@ -73,15 +73,20 @@ claim before maker.make(_) {
 }
 
 // A run that makes no puzzle leaves no folder or file behind.
-claim before save_sheets(_, edition, _) { Request.fulfill returned some(edition) }
-claim never uses files except [saving.check_folder, save_sheets, save_pages]
+claim before saving.save_sheet_and_key(_, edition, _) { Request.fulfill returned some(edition) }
+
+claim never uses files except [
+  saving.check_folder,
+  saving.save_sheet_and_key,
+  saving.save_page_and_key,
+]
 
 // Nor does a page that lacks one of its puzzles.
-claim before save_pages {
+claim before saving.save_page_and_key {
   Request.fulfill returned some(_) and Request.fulfill never returned none
 }
 
-claim before maker.make(_) { save_pages never called }
+claim before maker.make(_) { saving.save_page_and_key never called }
 
 // Tents are drawn in the printout only on request.
 claim before plain_text.draw(_, tents) {
@@ -114,11 +119,6 @@ Options is cli.Cli {
   grade as "--grade", out as "-o --out FOLDER", paper as "--paper SIZE", also as "--also PUZZLE"
 }
 
-// Sheets without zeros don't replace the usual ones.
-fn Options.file_suffix(self) -> Str {
-  if @no_zeros { "-no-zeros" } else { "" }
-}
-
 fn Options.check_folder(self) {
   if @out is some(folder) { saving.check_folder(folder.setting()) }
 }
@@ -143,7 +143,7 @@ fn run_sheet(options: Options, request: Request) -> u8 {
   )
 
   if options.out is some(folder) {
-    save_sheets(folder.path(), edition, options.file_suffix()) catch e {
+    saving.save_sheet_and_key(folder.path(), edition, options.no_zeros) catch e {
       return io.report(3, "tents: {e}")
     }
   }
@@ -172,7 +172,13 @@ fn run_page(options: Options, paper: Paper, requests: [Request]) -> u8 {
   }
 
   if options.out is some(folder) {
-    save_pages(folder.path(), layout, options.name, editions, options.file_suffix()) catch e {
+    saving.save_page_and_key(
+      folder.path(),
+      layout,
+      options.name,
+      editions,
+      options.no_zeros,
+    ) catch e {
       return io.report(3, "tents: {e}")
     }
   }
@@ -210,46 +216,4 @@ fn mention_kept_zeros(editions: [Edition]) {
       "tents: {label(edition.recipe)} keeps each 0 that's needed to solve it at its grade. For a puzzle with no 0, try another number."
     )
   }
-}
-
-// The files are named for their recipe, so they never replace another puzzle's.
-fn save_sheets(folder: Path, edition: Edition, suffix: Str) {
-  name = "tents-{label(edition.recipe)}{suffix}"
-  io.make_folders(folder)
-
-  // The key goes first, so that a failure can't leave a puzzle without one.
-  save_sheet("{folder}/{name}-key.svg", sheet.draw_key(edition))
-  save_sheet("{folder}/{name}.svg", sheet.draw_puzzle(edition.unsolved()))
-}
-
-fn save_pages(folder: Path, layout: PageLayout, name: Name?, editions: [Edition], suffix: Str) {
-  // Nothing that's already there is changed, even if another run has only just saved it.
-  claim never uses files except [files.read, io.make_folders, io.save_new]
-
-  labels = editions.map(edition => label(edition.recipe))
-  stem = "tents-page-{layout.paper}-{labels.join("+")}{suffix}"
-  puzzles = editions.map(edition => edition.unsolved())
-  files = [
-    ("{stem}-key.svg", page.draw_key(layout, name, editions)),
-    ("{stem}.svg", page.draw_puzzles(layout, name, puzzles)),
-  ]
-
-  io.make_folders(folder)
-
-  // Another campground's page may have the same file names. If either is taken, neither is saved.
-  for (file, svg) in files { saving.check_not_taken("{folder}/{file}", svg) }
-  for (file, svg) in files { save_page("{folder}/{file}", svg) }
-}
-
-fn save_page(file: Path, svg: Str) {
-  io.save_new(file, svg) catch io.Error { reason: :exists, .. } {
-    saving.check_not_taken(file, svg)
-  }
-
-  Log.line("saved {file}")
-}
-
-fn save_sheet(file: Path, svg: Str) {
-  io.save(file, svg)
-  Log.line("saved {file}")
 }

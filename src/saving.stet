@@ -1,7 +1,13 @@
-// Finds what's in the way of a save.
+// Names the files of a sheet, a page and their keys, and saves them in --out's folder.
 import file_details
 import io
 import system { Setting }
+import ./campground { Name }
+import ./maker { Edition }
+import ./page
+import ./page_layout { PageLayout }
+import ./request { label }
+import ./sheet
 
 pub data Blocked { folder: Path, blocker: Path }
 
@@ -25,6 +31,59 @@ pub fn check_folder(folder: Setting) {
   }
 }
 
+// The files are named for their recipe, so they never replace another puzzle's.
+pub fn save_sheet_and_key(folder: Path, edition: Edition, no_zeros: Bool) {
+  (key_file, sheet_file) = file_names(label(edition.recipe), no_zeros)
+  io.make_folders(folder)
+
+  // The key goes first, so that a failure can't leave a puzzle without one.
+  write_over("{folder}/{key_file}", sheet.draw_key(edition))
+  write_over("{folder}/{sheet_file}", sheet.draw_puzzle(edition.unsolved()))
+}
+
+pub fn save_page_and_key(
+  folder: Path,
+  layout: PageLayout,
+  campground_name: Name?,
+  editions: [Edition],
+  no_zeros: Bool,
+) {
+  // Nothing that's already there is changed, even if another run has only just saved it.
+  claim never uses files except [files.read, io.make_folders, io.save_new]
+
+  labels = editions.map(edition => label(edition.recipe))
+  (key_file, page_file) = file_names("page-{layout.paper}-{labels.join("+")}", no_zeros)
+  puzzles = editions.map(edition => edition.unsolved())
+  files = [
+    (key_file, page.draw_key(layout, campground_name, editions)),
+    (page_file, page.draw_puzzles(layout, campground_name, puzzles)),
+  ]
+
+  io.make_folders(folder)
+
+  // Another campground's page may have the same file names. If either is taken, neither is saved.
+  for (file, svg) in files { check_not_taken("{folder}/{file}", svg) }
+  for (file, svg) in files { write_unless_taken("{folder}/{file}", svg) }
+}
+
+// Returns the key's name, and then the puzzle's. Files without zeros don't replace the usual ones.
+fn file_names(subject: Str, no_zeros: Bool) -> (Text, Text) {
+  stem = if no_zeros { "tents-{subject}-no-zeros" } else { "tents-{subject}" }
+  ("{stem}-key.svg", "{stem}.svg")
+}
+
+fn write_over(file: Path, svg: Str) {
+  io.save(file, svg)
+  Log.line("saved {file}")
+}
+
+fn write_unless_taken(file: Path, svg: Str) {
+  // A file that exists may be this one, from an earlier run. But another run may also have saved
+  // something else there since the caller checked, so it's checked again.
+  io.save_new(file, svg) catch io.Error { reason: :exists, .. } { check_not_taken(file, svg) }
+  Log.line("saved {file}")
+}
+
 pub data Taken { file: Path }
 
 pub Taken is Shown {
@@ -34,7 +93,7 @@ pub Taken is Shown {
 }
 
 // Fails unless the name is free, or is that of a plain file with just these contents.
-pub fn check_not_taken(file: Path, contents: [u8]) {
+fn check_not_taken(file: Path, contents: [u8]) {
   found = file_details.metadata(file, follow: false) else return
   if found.kind != :file or found.size != contents.size or io.read(file) != contents {
     fail Taken { file }
