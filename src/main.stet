@@ -1,13 +1,13 @@
 import cli
 import io
-import ./campground { Name }
-import ./maker { Edition, Grade, Recipe }
+import ./maker { Edition }
+import ./options { Options, with_side_range }
 import ./page
 import ./page_layout { min_cell_mm }
 import ./paper { Paper }
 import ./plain_text
-import ./puzzle { Side, Site, max_side, min_side }
-import ./request { Request, label }
+import ./printing
+import ./request { Request }
 import ./saving
 import ./sheet
 
@@ -98,45 +98,19 @@ claim before maker.make_with_or_without_zeros(_, no_zeros) {
   any cli.read<Options>(_, _, _, _, _) returned options { no_zeros == options.no_zeros }
 }
 
-// Makes a campsite puzzle, in which every tree needs a tent.
-data Options {
-  width: Side = 8,       // how many columns
-  height: Side?,         // how many rows, if not the same as the width
-  grade: Grade = :hard,  // harder grades tend to hide more counts
-  seed: u64?,            // make the puzzle with this number again, in place of a random one
-  answer: Bool,          // print the answer below the puzzle
-  no_zeros: Bool,        // leave out each count of 0, unless the puzzle needs it
-  out: cli.File?,        // save the puzzle and its key as SVG in this folder
-  paper: Paper?,         // lay out a page: a4, a5, letter, or a size in mm such as 297x210
-  also: List<Request>,   // add a puzzle to the page, such as 6x5-easy or 6x5-easy-42 (up to 5)
-  name: Name?,           // head the page with the campground's name (1 to 40 characters)
-}
-  where also.size <= 5, "--also can be given up to five times",
-    paper is not none or also.is_empty(), "--also needs --paper",
-    paper is not none or name is none, "--name needs --paper"
-
-Options is cli.Cli {
-  grade as "--grade", out as "-o --out FOLDER", paper as "--paper SIZE", also as "--also PUZZLE"
-}
-
-fn Options.check_folder(self) {
-  if @out is some(folder) { saving.check_folder(folder.setting()) }
+fn check_folder(options: Options) {
+  if options.out is some(folder) { saving.check_folder(folder.setting()) }
 }
 
 fn main() -> u8 {
   options = cli.read<Options>("tents") catch e { return cli.report(with_side_range(e)) }
-  first = Request {
-    site: Site { width: options.width, height: options.height else options.width },
-    grade: options.grade,
-    seed: options.seed,
-  }
-
-  paper = options.paper else return run_sheet(options, first)
-  run_page(options, paper, [first] + options.also)
+  requests = options.requests()
+  paper = options.paper else return run_sheet(options, requests[0])
+  run_page(options, paper, requests)
 }
 
 fn run_sheet(options: Options, request: Request) -> u8 {
-  options.check_folder() catch e { return io.report(3, "tents: {e}") }
+  check_folder(options) catch e { return io.report(3, "tents: {e}") }
   edition = request.fulfill(options.no_zeros) else return io.report(
     1,
     "tents: found no {request.grade.name} puzzle on so small a site. Try a larger one, or an easier grade.",
@@ -148,8 +122,8 @@ fn run_sheet(options: Options, request: Request) -> u8 {
     }
   }
 
-  Console.print(printout(edition, options.answer))
-  if options.no_zeros { mention_kept_zeros([edition]) }
+  printing.print_sheet(edition, options.answer)
+  if options.no_zeros { printing.mention_kept_zeros([edition]) }
   0
 }
 
@@ -159,7 +133,7 @@ fn run_page(options: Options, paper: Paper, requests: [Request]) -> u8 {
     "tents: the puzzles won't fit the paper, even with cells of {min_cell_mm} mm. Try larger paper, or fewer or smaller puzzles.",
   )
 
-  options.check_folder() catch e { return io.report(3, "tents: {e}") }
+  check_folder(options) catch e { return io.report(3, "tents: {e}") }
 
   var editions = List<Edition>()
   for request in requests {
@@ -183,37 +157,7 @@ fn run_page(options: Options, paper: Paper, requests: [Request]) -> u8 {
     }
   }
 
-  for edition in editions { Console.print("{printout(edition, options.answer)}\n") }
-  Console.print("Page: {paper.width} by {paper.height} mm, cells {layout.cell_mm} mm")
-  if options.no_zeros { mention_kept_zeros(editions) }
+  printing.print_page(layout, editions, options.answer)
+  if options.no_zeros { printing.mention_kept_zeros(editions) }
   0
-}
-
-// cli leaves the range out of its message for a side that doesn't fit an Int, or isn't an integer.
-fn with_side_range(refusal: cli.Error) -> cli.Error {
-  if refusal.name.unquoted() is not ("--width" | "--height") { return refusal }
-  range: LogLine = "{min_side} to {max_side}"
-  match refusal.reason {
-    :invalid => cli.invalid("tents", "{refusal.name} must be {range}")
-    :bad_number => cli.invalid("tents", "{refusal.name} has to be an integer from {range}")
-    else => refusal
-  }
-}
-
-fn printout(edition: Edition, shows_answer: Bool) -> Text {
-  var text = "{edition.recipe.caption()}\n\n{plain_text.draw(edition.puzzle)}"
-  if shows_answer {
-    text.add("\nAnswer\n\n{plain_text.draw(edition.puzzle, edition.answer.tents())}")
-  }
-
-  text.trim_end()
-}
-
-fn mention_kept_zeros(editions: [Edition]) {
-  for edition in editions {
-    if not edition.puzzle.shows_zero() { continue }
-    Log.line(
-      "tents: {label(edition.recipe)} keeps each 0 that's needed to solve it at its grade. For a puzzle with no 0, try another number."
-    )
-  }
 }
