@@ -3,7 +3,7 @@ import io
 import ./maker { Edition }
 import ./options { Options, with_side_range }
 import ./page
-import ./page_layout { min_cell_mm }
+import ./page_layout { PageLayout, min_cell_mm }
 import ./paper { Paper }
 import ./plain_text
 import ./printing
@@ -98,66 +98,78 @@ claim before maker.make_with_or_without_zeros(_, no_zeros) {
   any cli.read<Options>(_, _, _, _, _) returned options { no_zeros == options.no_zeros }
 }
 
-fn check_folder(options: Options) {
-  if options.out is some(folder) { saving.check_folder(folder.setting()) }
+type NoFit {}
+
+NoFit is Shown {
+  fn text(self) -> LogLine {
+    "the puzzles won't fit the paper, even with cells of {min_cell_mm} mm. Try larger paper, or fewer or smaller puzzles."
+  }
+}
+
+type NoPuzzle { request: Request, is_on_page: Bool }
+
+NoPuzzle is Shown {
+  fn text(self) -> LogLine {
+    // A page may have several sites, so its message says which one.
+    site: LogLine = if @is_on_page {
+      "a site of {@request.site.width} by {@request.site.height}"
+    } else {
+      "so small a site"
+    }
+
+    "found no {@request.grade.name} puzzle on {site}. Try a larger one, or an easier grade."
+  }
 }
 
 fn main() -> u8 {
   options = cli.read<Options>("tents") catch e { return cli.report(with_side_range(e)) }
-  requests = options.requests()
-  paper = options.paper else return run_sheet(options, requests[0])
-  run_page(options, paper, requests)
-}
-
-fn run_sheet(options: Options, request: Request) -> u8 {
-  check_folder(options) catch e { return io.report(3, "tents: {e}") }
-  edition = request.fulfill(options.no_zeros) else return io.report(
-    1,
-    "tents: found no {request.grade.name} puzzle on so small a site. Try a larger one, or an easier grade.",
-  )
-
-  if options.out is some(folder) {
-    saving.save_sheet_and_key(folder.path(), edition, options.no_zeros) catch e {
-      return io.report(3, "tents: {e}")
+  run(options) catch e {
+    exit_code: u8 = match e {
+      NoPuzzle(_) => 1
+      NoFit(_) => 2
+      saving.Blocked(_) | saving.Taken(_) | io.Error(_) => 3
     }
+
+    return io.report(exit_code, "tents: {e}")
   }
 
-  printing.print_sheet(edition, options.answer)
-  if options.no_zeros { printing.mention_kept_zeros([edition]) }
   0
 }
 
-fn run_page(options: Options, paper: Paper, requests: [Request]) -> u8 {
-  layout = page_layout.arrange(paper, requests.map(request => request.site)) else return io.report(
-    2,
-    "tents: the puzzles won't fit the paper, even with cells of {min_cell_mm} mm. Try larger paper, or fewer or smaller puzzles.",
-  )
-
-  check_folder(options) catch e { return io.report(3, "tents: {e}") }
+// What can be refused at once is refused first, since making a puzzle can take minutes.
+fn run(options: Options) {
+  requests = options.requests()
+  layout = lay_out(options.paper, requests)
+  if options.out is some(folder) { saving.check_folder(folder.setting()) }
 
   var editions = List<Edition>()
   for request in requests {
-    edition = request.fulfill(options.no_zeros) else return io.report(
-      1,
-      "tents: found no {request.grade.name} puzzle on a site of {request.site.width} by {request.site.height}. Try a larger one, or an easier grade.",
-    )
+    invariant every edition in editions { Request.fulfill returned some(edition) }
 
+    edition = request.fulfill(options.no_zeros)
+      else fail NoPuzzle { request, is_on_page: layout is not none }
     editions.push(edition)
   }
 
-  if options.out is some(folder) {
-    saving.save_page_and_key(
-      folder.path(),
-      layout,
-      options.name,
-      editions,
-      options.no_zeros,
-    ) catch e {
-      return io.report(3, "tents: {e}")
+  if layout is some(found) {
+    if options.out is some(folder) {
+      saving.save_page_and_key(folder.path(), found, options.name, editions, options.no_zeros)
     }
+
+    printing.print_page(found, editions, options.answer)
+  } else {
+    if options.out is some(folder) {
+      saving.save_sheet_and_key(folder.path(), editions[0], options.no_zeros)
+    }
+
+    printing.print_sheet(editions[0], options.answer)
   }
 
-  printing.print_page(layout, editions, options.answer)
   if options.no_zeros { printing.mention_kept_zeros(editions) }
-  0
+}
+
+// Returns none if there's no paper, since a single sheet is sized to fit its puzzle.
+fn lay_out(paper: Paper?, requests: [Request]) -> PageLayout? {
+  layout = page_layout.arrange(try paper, requests.map(request => request.site)) else fail NoFit {}
+  layout
 }
