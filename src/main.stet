@@ -11,6 +11,40 @@ import ./request { Request }
 import ./saving
 import ./sheet
 
+// --- Which puzzles are made, and when ---
+
+// Every puzzle comes from a request, so the claims on `fulfill` cover them all.
+claim never uses maker.make except [Request.fulfill]
+
+// Without --paper, a run settles on one puzzle, so its sheet, its key and its printout all belong
+// together. With it, no work starts until the puzzles are known to fit.
+claim before Request.fulfill {
+  any cli.read<Options>(_, _, _, _, _) returned options {
+    if options.paper is none {
+      not Request.fulfill called
+    } else {
+      page_layout.arrange returned some(_)
+    }
+  }
+}
+
+// No work starts on a site that's too large to finish. The limit is written out, to check Side's.
+claim before maker.make(recipe) { recipe.site.width <= 50 and recipe.site.height <= 50 }
+
+// Nor does it start until the folder's path is known to be clear.
+claim before maker.make(_) {
+  any cli.read<Options>(_, _, _, _, _) returned options {
+    options.out is none or saving.check_folder returned _
+  }
+}
+
+// Zeros are left out only on request, and then for every puzzle of the run.
+claim before maker.make_with_or_without_zeros(_, no_zeros) {
+  any cli.read<Options>(_, _, _, _, _) returned options { no_zeros == options.no_zeros }
+}
+
+// --- What's drawn ---
+
 // Only what `fulfill` returned is drawn, and never a puzzle that it passed over. Where each drawing
 // goes is only tested.
 claim before sheet.draw_puzzle(shown) {
@@ -33,13 +67,6 @@ claim before page.draw_key(_, _, editions) {
   every edition in editions { Request.fulfill returned some(edition) }
 }
 
-// A page is drawn by the layout that was found for its puzzles, in their order.
-claim before saving.save_page_and_key(_, layout, _, editions, _) {
-  any page_layout.arrange(_, sites) returned found {
-    found == layout and sites == editions.map(edition => edition.puzzle.site)
-  }
-}
-
 claim before plain_text.draw(puzzle, tents) {
   any Request.fulfill returned made {
     made is some(edition)
@@ -48,38 +75,29 @@ claim before plain_text.draw(puzzle, tents) {
   }
 }
 
-// Without --paper, a run settles on one puzzle, so its sheet, its key and its printout all belong
-// together. With it, no work starts until the puzzles are known to fit.
-claim never uses maker.make except [Request.fulfill]
+// Tents are drawn in the printout only on request.
+claim before plain_text.draw(_, tents) {
+  tents.is_empty() or any cli.read<Options>(_, _, _, _, _) returned options { options.answer }
+}
 
-claim before Request.fulfill {
-  any cli.read<Options>(_, _, _, _, _) returned options {
-    if options.paper is none {
-      not Request.fulfill called
-    } else {
-      page_layout.arrange returned some(_)
-    }
+// A page is drawn by the layout that was found for its puzzles, in their order.
+claim before saving.save_page_and_key(_, layout, _, editions, _) {
+  any page_layout.arrange(_, sites) returned found {
+    found == layout and sites == editions.map(edition => edition.puzzle.site)
   }
 }
 
-// No work starts on a site that's too large to finish. The limit is written out, to check Side's.
-claim before maker.make(recipe) { recipe.site.width <= 50 and recipe.site.height <= 50 }
+// --- When files are used ---
 
-// Nor does it start until the folder's path is known to be clear.
-claim before maker.make(_) {
-  any cli.read<Options>(_, _, _, _, _) returned options {
-    options.out is none or saving.check_folder returned _
-  }
-}
-
-// A run that makes no puzzle leaves no folder or file behind.
-claim before saving.save_sheet_and_key(_, edition, _) { Request.fulfill returned some(edition) }
-
+// Only these use files, and each has claims of its own on how.
 claim never uses files except [
   saving.check_folder,
   saving.save_sheet_and_key,
   saving.save_page_and_key,
 ]
+
+// A run that makes no puzzle leaves no folder or file behind.
+claim before saving.save_sheet_and_key(_, edition, _) { Request.fulfill returned some(edition) }
 
 // Nor does a page that lacks one of its puzzles.
 claim before saving.save_page_and_key {
@@ -88,15 +106,7 @@ claim before saving.save_page_and_key {
 
 claim before maker.make(_) { saving.save_page_and_key never called }
 
-// Tents are drawn in the printout only on request.
-claim before plain_text.draw(_, tents) {
-  tents.is_empty() or any cli.read<Options>(_, _, _, _, _) returned options { options.answer }
-}
-
-// Zeros are left out only on request, and then for every puzzle of the run.
-claim before maker.make_with_or_without_zeros(_, no_zeros) {
-  any cli.read<Options>(_, _, _, _, _) returned options { no_zeros == options.no_zeros }
-}
+// --- The run ---
 
 type NoFit {}
 
