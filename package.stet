@@ -4,5 +4,5 @@ stet 55 sha384:26ddffcae810c9e652173bd82c143449b901fbec22662ef3d37be99e9c436ea6b
 limits src/main.stet
   may edit $--out
   // saving.check_folder looks at each folder above --out, which no narrower line can name. It
-  // opens nothing.
+  // opens nothing. So it's the claims in main.stet and saving.stet that keep reads inside --out.
   may read anything

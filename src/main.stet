@@ -87,7 +87,7 @@ claim before saving.save_page_and_key(_, layout, _, editions, _) {
   }
 }
 
-// --- When files are used ---
+// --- How files are used ---
 
 // Only these use files, and each has claims of its own on how.
 claim never uses files except [
@@ -95,6 +95,13 @@ claim never uses files except [
   saving.save_sheet_and_key,
   saving.save_page_and_key,
 ]
+
+// The one function that reads a file is always given --out's folder.
+claim before saving.check_not_taken(folder) {
+  any cli.read<Options>(_, _, _, _, _) returned options {
+    options.out is some(out) and folder.bytes == out.path().bytes
+  }
+}
 
 // A run that makes no puzzle leaves no folder or file behind.
 claim before saving.save_sheet_and_key(_, edition, _) { Request.fulfill returned some(edition) }

@@ -33,6 +33,9 @@ pub fn check_folder(folder: Setting) {
 
 // The files are named for their recipe, so they never replace another puzzle's.
 pub fn save_sheet_and_key(folder: Path, edition: Edition, no_zeros: Bool) {
+  // No file is read.
+  claim never uses files except [io.make_folders, io.save]
+
   (key_file, sheet_file) = file_names(label(edition.recipe), no_zeros)
   io.make_folders(folder)
 
@@ -49,7 +52,7 @@ pub fn save_page_and_key(
   no_zeros: Bool,
 ) {
   // Nothing that's already there is changed, even if another run has only just saved it.
-  claim never uses files except [files.read, io.make_folders, io.save_new]
+  claim never uses files except [check_not_taken, io.make_folders, io.save_new]
 
   labels = editions.map(edition => label(edition.recipe))
   (key_file, page_file) = file_names("page-{layout.paper}-{labels.join("+")}", no_zeros)
@@ -62,8 +65,8 @@ pub fn save_page_and_key(
   io.make_folders(folder)
 
   // Another campground's page may have the same file names. If either is taken, neither is saved.
-  for (file, svg) in files { check_not_taken("{folder}/{file}", svg) }
-  for (file, svg) in files { write_unless_taken("{folder}/{file}", svg) }
+  for (file, svg) in files { check_not_taken(folder, file, svg) }
+  for (file, svg) in files { write_unless_taken(folder, file, svg) }
 }
 
 // Returns the key's name, and then the puzzle's. Files without zeros don't replace the usual ones.
@@ -77,10 +80,15 @@ fn write_over(file: Path, svg: Str) {
   Log.line("saved {file}")
 }
 
-fn write_unless_taken(file: Path, svg: Str) {
+fn write_unless_taken(folder: Path, file_name: Str, svg: Str) {
+  file: Path = "{folder}/{file_name}"
+
   // A file that exists may be this one, from an earlier run. But another run may also have saved
   // something else there since the caller checked, so it's checked again.
-  io.save_new(file, svg) catch io.Error { reason: :exists, .. } { check_not_taken(file, svg) }
+  io.save_new(file, svg) catch io.Error { reason: :exists, .. } {
+    check_not_taken(folder, file_name, svg)
+  }
+
   Log.line("saved {file}")
 }
 
@@ -93,9 +101,19 @@ pub Taken is Shown {
 }
 
 // Fails unless the name is free, or is that of a plain file with just these contents.
-fn check_not_taken(file: Path, contents: [u8]) {
+fn check_not_taken(folder: Path, file_name: Str, contents: [u8]) {
+  // This is the only place where a file is read, and it reads no other.
+  claim never uses files except [file_details.metadata, io.read]
+  claim before file_details.metadata(path) { path.bytes == path_in(folder, file_name).bytes }
+  claim before io.read(path) { path.bytes == path_in(folder, file_name).bytes }
+
+  file: Path = "{folder}/{file_name}"
   found = file_details.metadata(file, follow: false) else return
   if found.kind != :file or found.size != contents.size or io.read(file) != contents {
     fail Taken { file }
   }
 }
+
+// For claims, which can't write out a Path. A name in one can't have a slash or climb out of its
+// folder.
+fn path_in(folder: Path, file_name: Str) -> Path { "{folder}/{file_name}" }
