@@ -51,8 +51,6 @@ standard output, and only the last two can leave a file or folder behind.
 - Where tents and trees can be paired in two ways, the key shows one.
 - The rules on a sheet or a page end by saying that a line with no number may hold any number of tents,
   even if no count is hidden.
-- A single sheet is wider than A4 or Letter from 16 columns. It's taller than Letter from 18 rows, and
-  than A4 from 20.
 
 ### With `--no-zeros`
 - If the grade's reasoning can't finish a puzzle without all its zeros, each 0 is tried in turn, rows
@@ -61,7 +59,7 @@ standard output, and only the last two can leave a file or folder behind.
 - Each printed puzzle that keeps a 0 is named in a line on standard error, and the run still succeeds.
 
 ### Files
-- `--out` makes its folder, and saves the key and then the sheet or page.
+- `--out` makes its folder, and any that are missing above it.
 - A sheet is named for its size, grade and number, as in `tents-8x8-hard-7.svg`. A page is named for its
   paper and every puzzle, as in `tents-page-210x297-8x8-hard-7+6x5-easy-42.svg`. A key's name ends in
   `-key.svg`. With `--no-zeros`, `-no-zeros` comes just before either ending, even if no 0 was left out.
@@ -87,6 +85,5 @@ standard output, and only the last two can leave a file or folder behind.
 - A name is refused if it's all spaces of any kind and format characters (Unicode's Cf), or has a control
   character, U+2028, U+2029, U+FFFE, U+FFFF or bytes that aren't UTF-8. One that looks like an option
   has to be joined on, as in `--name=-Pines-`.
-- A few names that show nothing, such as just U+FE0F or U+2800, are still taken.
 - A name is shown as typed, with all its spaces. Accents that are piled too high for its line are cut
   off.
